@@ -1,0 +1,102 @@
+// All of the hoops at one moment, and what a sway does to them.
+//
+// A hoop's climb depends only on its lean and the sway, so nothing may block it or push it. Yet
+// hoops of one size may never meet. Both hold because a sway that would end badly isn't made at
+// all.
+import ./hoop { Direction, Hoop, lift, responds, top_height }
+
+// The hoops are listed in the rainbow's order, so a hoop's place in the list is also its color.
+pub type Pose { pub readonly hoops: List<Hoop> }
+  claim is_wearable(@hoops)
+
+// Why a sway can't be made. The numbers are places in the list of hoops.
+pub type Mishap = clash(upper: Int, lower: Int) | drops(Int) | flies_off(Int)
+
+// Every hoop is on the performer, and no two of one size share a height.
+fn is_wearable(hoops: [Hoop]) -> Bool {
+  claim result == (every i, a in hoops {
+    0 <= a.height <= top_height
+      and every j, b in hoops { i == j or a.size != b.size or a.height != b.height }
+  })
+
+  for i, a in hoops {
+    if not (0 <= a.height <= top_height) { return false }
+    for j, b in hoops {
+      if i != j and a.size == b.size and a.height == b.height { return false }
+    }
+  }
+
+  true
+}
+
+pub fn Pose.from_hoops(take hoops: List<Hoop>) -> Pose? {
+  if not is_wearable(hoops) { return none }
+  Pose { hoops }
+}
+
+fn landing(hoop: Hoop, sway: Direction) -> Int { hoop.height + lift(hoop.lean, sway) }
+
+// Returns the first thing that would go wrong with this sway, if anything would.
+pub fn Pose.mishap(self, sway: Direction) -> Mishap? {
+  claim (result is none) == is_safe(self, sway)
+
+  for i, upper in @hoops {
+    if landing(upper, sway) < 0 { return :drops(i) }
+    if landing(upper, sway) > top_height { return :flies_off(i) }
+    for j, lower in @hoops {
+      is_below = lower.size == upper.size and lower.height < upper.height
+      if is_below and landing(lower, sway) >= landing(upper, sway) { return :clash(i, j) }
+    }
+  }
+
+  none
+}
+
+// A sway is safe if it keeps every hoop on the performer, and above those of its size that it's
+// above now.
+pub spec fn is_safe(pose: Pose, sway: Direction) -> Bool {
+  every a in pose.hoops {
+    0 <= a.after(sway).height <= top_height and every b in pose.hoops {
+      if a.size == b.size and a.height > b.height { a.after(sway).height > b.after(sway).height }
+    }
+  }
+}
+
+// Returns none if the sway can't be made.
+pub fn Pose.after(self, sway: Direction) -> Pose? {
+  claim (result is not none) == is_safe(self, sway)
+  claim if result is some(next) { follows(self, sway, next) }
+
+  if @mishap(sway) is not none { return none }
+  Pose { hoops: @hoops.map(hoop => hoop.after(sway)) }
+}
+
+// Every hoop responds to the sway, and none passes another of its size.
+pub spec fn follows(before: Pose, sway: Direction, after: Pose) -> Bool {
+  after.hoops.size == before.hoops.size and every i, a in before.hoops {
+    responds(a, sway, after.hoops[i]) and every j, b in before.hoops {
+      if a.size == b.size and a.height > b.height { after.hoops[i].height > after.hoops[j].height }
+    }
+  }
+}
+
+// In a rainbow, each hoop is higher than all that come after it. There may be gaps between them.
+pub fn Pose.is_rainbow(self) -> Bool {
+  claim result == (every i in 1..@hoops.size { @hoops[i - 1].height > @hoops[i].height })
+
+  for i in 1..@hoops.size {
+    if @hoops[i - 1].height <= @hoops[i].height { return false }
+  }
+
+  true
+}
+
+// Counts the pairs of hoops that are level with each other, or the wrong way up.
+pub fn Pose.tangles(self) -> Int {
+  var total = 0
+  for i, hoop in @hoops {
+    total += @hoops[..i].count(earlier => earlier.height <= hoop.height)
+  }
+
+  total
+}
