@@ -1,0 +1,51 @@
+// The sways that the player has made, and the poses that they led through.
+import ./hoop { Direction }
+import ./pose { Pose, follows, is_safe }
+
+pub type Routine { pub readonly poses: List<Pose>, pub readonly sways: List<Direction> }
+  claim @poses.size == @sways.size + 1
+  // The page only changes the hoops through a Routine, so every move that it shows keeps the rules.
+  claim every i, sway in @sways { follows(@poses[i], sway, @poses[i + 1]) }
+
+pub fn Routine.new(take start: Pose) -> Routine { Routine { poses: [start], sways: [] } }
+
+// The pose that the routine has reached.
+pub fn Routine.pose(self) -> read Pose { @poses[@sways.size] }
+
+// Returns false if the sway can't be made.
+pub fn Routine.sway(edit self, direction: Direction) -> Bool {
+  claim result == is_safe((old self).pose(), direction)
+  claim if result {
+    @sways == old @sways + [direction] and @poses[..@sways.size] == old @poses
+  }
+
+  claim if not result { identical(self, old self) }
+
+  next = @pose().after(direction) else return false
+  @poses.push(next)
+  @sways.push(direction)
+  true
+}
+
+// Takes back all but the first `count` sways.
+pub fn Routine.rewind(edit self, count: Size) {
+  require count <= @sways.size
+  claim @sways == (old @sways)[..count] and @poses == (old @poses)[..count + 1]
+
+  @sways.truncate(count)
+  @poses.truncate(count + 1)
+}
+
+// However long a routine is, a hoop that starts above another of its size is still above it.
+pub proof fn equals_never_pass(routine: Routine, beat: Size, upper: Size, lower: Size) {
+  spec start = routine.poses[0].hoops
+
+  require beat <= routine.sways.size and upper < start.size and lower < start.size
+  require start[upper].size == start[lower].size and start[upper].height > start[lower].height
+
+  spec now = routine.poses[beat].hoops
+  claim now.size == start.size
+  claim now[upper].size == now[lower].size and now[upper].height > now[lower].height
+
+  if beat > 0 { equals_never_pass(routine, beat - 1, upper, lower) }
+}
