@@ -1,0 +1,13 @@
+.stage {
+  position: relative;
+  min-width: 0;
+  overflow: hidden;
+  background: #08030e;
+}
+
+canvas {
+  position: absolute;
+  inset: 0;
+  width: 100%;
+  height: 100%;
+}

@@ -1,0 +1,56 @@
+// The canvas, and the loop that paints it.
+import browser
+import ./game
+import ./picture/layout { Layout }
+import ./picture/picture
+import ./picture/tent
+
+// A canvas's size in the page's pixels, and how many of the screen's there are to each.
+data Extent { width: F64 = 0.0, height: F64 = 0.0, density: F64 = 1.0 }
+
+fn extent_of(canvas: HTMLCanvasElement) -> Extent {
+  Extent {
+    width: F64(max(canvas.client_width, 1)),
+    height: F64(max(canvas.client_height, 1)),
+    density: window.device_pixel_ratio,
+  }
+}
+
+// Gives the canvas a pixel for each of the screen's, and makes the pen draw in the layout's units.
+fn fit(pen: CanvasRenderingContext2D, extent: Extent, layout: Layout) {
+  pen.canvas.width = (extent.width * extent.density).round()
+  pen.canvas.height = (extent.height * extent.density).round()
+  pen.scale(layout.scale * extent.density, layout.scale * extent.density)
+  pen.translate(0, -layout.top)
+}
+
+fn animate(canvas: HTMLCanvasElement) {
+  pen = canvas.get_context("2d") else return
+  backdrop = document.element("canvas#tent").get_context("2d") else return
+  var fitted = Extent {}
+  loop {
+    now = await Window.next_frame()
+    extent = extent_of(canvas)
+    layout = Layout(extent.width, extent.height)
+    if extent != fitted {
+      fit(pen, extent, layout)
+      fit(backdrop, extent, layout)
+      tent.draw(backdrop, layout)
+      fitted = extent
+    }
+
+    picture.draw(pen, layout, game.scene_at(now / 1000.0))
+  }
+}
+
+pub view Stage() {
+  <div class="stage">
+    <canvas id="tent" aria-hidden="true"></canvas>
+    <canvas
+      id="ring"
+      role="img"
+      aria-label="The performer and her hoops"
+      on.mount={await animate(element)}
+    ></canvas>
+  </div>
+}
