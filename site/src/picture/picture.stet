@@ -1,6 +1,7 @@
 // Puts the whole picture together.
 import browser
 import ../scene { Scene }
+import ./abacus
 import ./hoops
 import ./layout { Layout }
 import ./performer
@@ -15,4 +16,5 @@ pub fn draw(pen: CanvasRenderingContext2D, layout: Layout, scene: Scene) {
   performer.draw(pen, scene.hips)
   hoops.draw(pen, scene, :near)
   pen.restore()
+  abacus.draw(pen, layout, scene)
 }

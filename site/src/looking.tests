@@ -1,0 +1,38 @@
+// Reads the canvas back from its pixels, for the page tests.
+import test_tabs { BrowserTab, css }
+import ./picture/layout { Layout, y_of }
+import ./rainbow
+import ./rules/hoop { Direction }
+import ./rules/notation { pose_of }
+
+pub fn layout_of(tab: BrowserTab) -> Layout {
+  box = tab.bounding_box(css("#ring"))
+  Layout(box.width, box.height)
+}
+
+// The color at a point that's given in the picture's units, such as "#ff4757".
+pub fn color_at(tab: BrowserTab, layout: Layout, x: F64, y: F64) -> Text {
+  pixel = tab.color_at(css("#ring"), x * layout.scale, (y - layout.top) * layout.scale)
+  "#{pixel.r.hex(2)}{pixel.g.hex(2)}{pixel.b.hex(2)}"
+}
+
+// The two barbs of an arrow, from its middle. No other direction has both.
+table barbs(lean: Direction) -> [(F64, F64); 2] {
+  :back  => [(-4.0, -4.0), (4.0, -4.0)]
+  :right => [(4.0, -4.0), (4.0, 4.0)]
+  :front => [(4.0, 4.0), (-4.0, 4.0)]
+  :left  => [(-4.0, 4.0), (-4.0, -4.0)]
+}
+
+// Expects a bead of the right color on the right wire for each hoop, with its arrow the right way.
+pub fn expect_beads(tab: BrowserTab, notation: Str) {
+  layout = layout_of(tab)
+  hoops = pose_of(notation).hoops
+  for place, hoop in hoops {
+    (x, y) = (layout.wire_x(hoop.size), y_of(F64(hoop.height)))
+    expect color_at(tab, layout, x - 3.0, y - 11.0) == rainbow.hue(place, hoops.size).color
+    for barb in barbs(hoop.lean) {
+      expect color_at(tab, layout, x + 14.0 + barb.0, y + barb.1) == "#ffffff"
+    }
+  }
+}
