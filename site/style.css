@@ -44,3 +44,35 @@ main {
   display: grid;
   grid-template: minmax(0, 1fr) / minmax(0, 1fr) 22.5rem;
 }
+
+.panel {
+  display: grid;
+  grid-template-columns: minmax(0, 1fr);
+  align-content: start;
+  gap: 1.1rem;
+  padding: max(1.25rem, 50dvh - 21rem) 1.25rem 1.25rem;
+  overflow-y: auto;
+  border-left: 1px solid var(--border);
+}
+
+.panel h2 { margin: 0; font: 700 1.6rem/1.2 var(--font-heading); }
+
+.eyebrow {
+  margin: 0;
+  color: var(--primary);
+  font-size: 0.75rem;
+  font-weight: 700;
+  letter-spacing: 0.14em;
+}
+
+@media (max-width: 52rem), (max-height: 36rem) {
+  .circus > header { height: 2.75rem; padding: 0 0.25rem 0 0.75rem; gap: 0; }
+  .panel { gap: 0.5rem; padding: 0.6rem 0.75rem; }
+  .panel h2 { font-size: 1.05rem; }
+}
+
+@media (max-width: 52rem) and (orientation: portrait) {
+  .circus { height: auto; min-height: 100dvh; }
+  main { grid-template: max(20rem, 100dvh - 24.5rem) 1fr / minmax(0, 1fr); }
+  .panel { border-left: 0; }
+}

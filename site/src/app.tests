@@ -1,17 +1,86 @@
-import test_tabs { css, open_tab, wait }
+import test_tabs { css, role, wait }
 import ./looking { expect_beads }
+import ./playing { open, score }
 
-test "the tent and the performer are painted" with test_tabs {
-  tab = open_tab("/")
-  wait(100ms)
+with test_tabs
+
+test "the tent and the performer are painted" {
+  tab = open("/?act=1")
+  wait(500ms)
   expect tab.color_at(css("#tent"), 20.0, 300.0).a == 255
   expect tab.color_at(css("#ring"), 20.0, 300.0).a == 0
   expect tab.color_at(css("#ring"), 365.0, 340.0).a == 255
 }
 
-test "the chart shows each hoop's size, height and lean" with test_tabs {
-  tab = open_tab("/")
-  tab.resize(1280, 800, pixel_ratio: 2.0)
-  wait(100ms)
+test "the chart shows each hoop's size, height and lean" {
+  tab = open("/?act=12")
   expect_beads(tab, "S<6 L>11 Mv12 S<3 S<2 S<1 M<8 M<7 Lv6 M^1 Lv4 Lv3")
+  expect score(tab) == "0 sways, par 8, 24 tangles"
+}
+
+test "a sway moves and turns the hoops, and Undo puts them back" {
+  tab = open("/?act=2")
+  expect tab.is_disabled("Undo")
+  tab.click("Sway right")
+  expect_beads(tab, "S^7 L<5 M>6")
+  expect score(tab) == "1 sways, par 2, 1 tangles"
+  expect tab.texts(css(".steps li")) == ["→", "2"]
+  tab.click("Undo")
+  expect_beads(tab, "S>6 Lv5 M<7")
+  expect score(tab) == "0 sways, par 2, 2 tangles"
+}
+
+test "each button shows the hoops that it would lift and drop" {
+  tab = open("/?act=4")
+  expect tab.texts(css("#forecast-left .climbing .dot")) == ["1", "2"]
+  expect tab.texts(css("#forecast-left .sinking .dot")) == ["3"]
+  expect tab.texts(css("#forecast-back .sinking .dot")) == ["4", "5"]
+  expect tab.count(css("#forecast-back .climbing")) == 0
+  tab.visit("/?act=1")
+  expect tab.texts(css("#forecast-back")) == ["Only turns"]
+}
+
+test "a sway that would crash two hoops is explained, and costs nothing" {
+  tab = open("/?act=3")
+  expect tab.texts(css("#forecast-right")) == ["Would crash"]
+  tab.click("Sway right")
+  expect tab.has_text(role(:status), "That would crash red 1 into violet 4.")
+  expect score(tab) == "0 sways, par 3, 2 tangles"
+  expect_beads(tab, "S<7 Lv9 L^4 S>6")
+  tab.click("Sway back")
+  expect tab.has_text(role(:status), "Hoops of one size share a wire")
+}
+
+test "a sway that would drop a hoop is refused" {
+  tab = open("/?act=10")
+  tab.click("Sway front")
+  expect tab.texts(role(:status)) == ["That would drop purple 11 on the floor."]
+}
+
+test "the keys sway, undo and restart, and a held arrow sways once" {
+  tab = open("/?act=2")
+  tab.press("z")
+  tab.key_down("up")
+  tab.key_repeat("up")
+  tab.key_up("up")
+  for key in ["left", "down", "right", "up", "z"] { tab.press(key) }
+
+  expect tab.texts(css(".made")) == ["↑", "←", "↓", "→"]
+  expect tab.texts(css(".over-par")) == ["↓", "→"]
+  tab.press("r")
+  expect_beads(tab, "S>6 Lv5 M<7")
+}
+
+test "a stray key doesn't spoil a rainbow" {
+  tab = open("/?act=1")
+  tab.press("left")
+  tab.press("up")
+  expect score(tab) == "1 sways, par 1, 0 tangles"
+}
+
+test "a screen reader is told where each hoop is" {
+  tab = open("/?act=1")
+  tab.click("Sway back")
+  expect tab.name_of(css("#ring"))
+    == "The hoops: red 1 is small, at height 8, leaning front; violet 2 is large, at height 9, leaning front."
 }

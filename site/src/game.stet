@@ -1,7 +1,41 @@
 // The state of the act that's being played.
-import ./rules/acts { Puzzle }
+import ./rules/acts { Billing, Puzzle }
+import ./rules/hoop { Direction }
+import ./rules/routine { Routine }
 import ./scene { Scene, rings_of }
+import ./words
 
-pub var puzzle = Puzzle(:act(12))
+pub var puzzle = Puzzle(:act(1))
+pub var rehearsal = Routine(@puzzle.start)
 
-pub fn scene_at(seconds: F64) -> Scene { Scene { rings: rings_of(@puzzle.start), seconds } }
+// The answer to the player's last step, which is shown in place of the act's tip.
+pub var remark: Text? = none
+
+pub live pose = @rehearsal.pose()
+pub live sway_count = @rehearsal.sways.size
+pub live is_solved = @pose.is_rainbow()
+
+pub fn begin(billing: Billing) {
+  @puzzle = Puzzle(billing)
+  @rehearsal = Routine(@puzzle.start)
+  @remark = none
+}
+
+pub fn sway(direction: Direction) {
+  if @is_solved { return }
+  @remark = @pose.mishap(direction).map(mishap => words.refusal(mishap, @pose))
+  _ = @rehearsal.sway(direction)
+}
+
+pub fn undo() {
+  if @sway_count > 0 { rewind(@sway_count - 1) }
+}
+
+pub fn restart() { rewind(0) }
+
+fn rewind(count: Size) {
+  @rehearsal.rewind(count)
+  @remark = none
+}
+
+pub fn scene_at(seconds: F64) -> Scene { Scene { rings: rings_of(@pose), seconds } }

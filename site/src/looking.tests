@@ -1,5 +1,5 @@
 // Reads the canvas back from its pixels, for the page tests.
-import test_tabs { BrowserTab, css }
+import test_tabs { BrowserTab, css, wait }
 import ./picture/layout { Layout, y_of }
 import ./rainbow
 import ./rules/hoop { Direction }
@@ -26,6 +26,9 @@ table barbs(lean: Direction) -> [(F64, F64); 2] {
 
 // Expects a bead of the right color on the right wire for each hoop, with its arrow the right way.
 pub fn expect_beads(tab: BrowserTab, notation: Str) {
+  // The arrows are thin, so they need a sharp screen, and time to come to rest.
+  tab.resize(1280, 800, pixel_ratio: 2.0)
+  wait(1.4s)
   layout = layout_of(tab)
   hoops = pose_of(notation).hoops
   for place, hoop in hoops {

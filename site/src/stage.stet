@@ -4,6 +4,7 @@ import ./game
 import ./picture/layout { Layout }
 import ./picture/picture
 import ./picture/tent
+import ./words
 
 // A canvas's size in the page's pixels, and how many of the screen's there are to each.
 data Extent { width: F64 = 0.0, height: F64 = 0.0, density: F64 = 1.0 }
@@ -49,7 +50,7 @@ pub view Stage() {
     <canvas
       id="ring"
       role="img"
-      aria-label="The performer and her hoops"
+      aria-label={words.description(game.pose)}
       on.mount={await animate(element)}
     ></canvas>
   </div>

@@ -1,0 +1,18 @@
+// Each puzzle has an address, so that it can be shared, and the browser's Back button works.
+import router
+import ./rules/acts { ActNumber, Billing }
+
+pub fn of(billing: Billing) -> Href {
+  match billing {
+    :act(number) => "?act={number}"
+    :encore(number) => "?encore={number}"
+  }
+}
+
+// The puzzle that the page's address names, if there's such a puzzle.
+pub fn billing() -> Billing? {
+  if number_after("act") is some(number) { return :act(try ActNumber.of(number)) }
+  :encore(try u16.of(try number_after("encore")))
+}
+
+fn number_after(name: Str) -> Int? { router.query(name)?.to_int() }

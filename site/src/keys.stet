@@ -1,0 +1,27 @@
+// The keyboard.
+import widgets/shortcuts { Command }
+import ./game
+import ./rules/hoop { Direction }
+
+pub type Order = sway(Direction) | undo | restart
+
+pub const commands: List<Command<Order>> = [
+  Command { id: :sway(:back), label: "Sway back", keys: "up" },
+  Command { id: :sway(:front), label: "Sway front", keys: "down" },
+  Command { id: :sway(:left), label: "Sway left", keys: "left" },
+  Command { id: :sway(:right), label: "Sway right", keys: "right" },
+  Command { id: :undo, label: "Undo", keys: "z" },
+  Command { id: :restart, label: "Restart", keys: "r" },
+]
+
+var listener = shortcuts.Listener()
+
+pub fn press(event: KeyEvent) {
+  order = @listener.press(event, commands) else return
+  match order {
+    // Every sway counts toward the score, so a key that's held down makes only one.
+    :sway(direction) => if not event.repeat { game.sway(direction) }
+    :undo => game.undo()
+    :restart => game.restart()
+  }
+}

@@ -1,0 +1,55 @@
+// Everything beside the stage: the act's name, the score and the controls.
+import icons { Icon }
+import ./game
+import ./pad { Pad }
+
+pub view Panel() {
+  <section class="panel" aria-label="Controls">
+    <hgroup>
+      <p class="eyebrow">{game.puzzle.billing.label()}</p>
+      <h2>{game.puzzle.title}</h2>
+    </hgroup>
+    <p class="remark" class.is-reply={game.remark is not none} role="status">
+      if game.is_solved { "A rainbow!" } else { {game.remark else game.puzzle.tip} }
+    </p>
+    <Score/>
+    <Pad/>
+    <Tools/>
+    <Steps/>
+  </section>
+}
+
+view Score() {
+  <dl class="score">
+    <div><dt>"Sways"</dt><dd>"{game.sway_count}"</dd></div>
+    <div title="The fewest sways that can sort these hoops">
+      <dt>"Par"</dt><dd>"{game.puzzle.par}"</dd>
+    </div>
+    <div title="Pairs of hoops that are level, or the wrong way up">
+      <dt>"Tangles"</dt><dd>"{game.pose.tangles()}"</dd>
+    </div>
+  </dl>
+}
+
+view Tools() {
+  <div class="tools">
+    <button disabled={game.sway_count == 0} on.click={game.undo()}>
+      <Icon name={icons.undo_2}/>"Undo"
+    </button>
+    <button disabled={game.sway_count == 0} on.click={game.restart()}>
+      <Icon name={icons.rotate_ccw}/>"Restart"
+    </button>
+  </div>
+}
+
+// The sways so far, and an empty place for each that's left before par.
+view Steps() {
+  <ol class="steps" aria-label="Your routine">
+    for beat, sway in game.rehearsal.sways key beat {
+      <li class="made" class.over-par={beat >= game.puzzle.par} aria-label={sway.label}>
+        {sway.arrow}
+      </li>
+    }
+    for beat in game.sway_count..game.puzzle.par { <li aria-hidden="true">"{beat + 1}"</li> }
+  </ol>
+}

@@ -1,0 +1,33 @@
+// What the page says about the hoops.
+import ./rainbow
+import ./rules/pose { Mishap, Pose }
+
+fn name_of(place: Int, pose: Pose) -> Text {
+  "{rainbow.hue(place, pose.hoops.size).name} {place + 1}"
+}
+
+pub fn refusal(mishap: Mishap, pose: Pose) -> Text {
+  match mishap {
+    :clash(upper, lower) => "That would crash {name_of(upper, pose)} into {name_of(lower, pose)}. Hoops of one size can't meet or pass."
+    :drops(place) => "That would drop {name_of(place, pose)} on the floor."
+    :flies_off(place) => "That would send {name_of(place, pose)} flying off her fingertips."
+  }
+}
+
+pub table warning(mishap: Mishap) -> Str {
+  :clash(_, _)  => "Would crash"
+  :drops(_)     => "Would drop"
+  :flies_off(_) => "Would fly off"
+}
+
+// All that the picture shows, for someone who can't see it. These heights count from 1.
+pub fn description(pose: Pose) -> Text {
+  var parts = List<Text>()
+  for place, hoop in pose.hoops {
+    parts.push(
+      "{name_of(place, pose)} is {hoop.size.name}, at height {hoop.height + 1}, leaning {hoop.lean.name}"
+    )
+  }
+
+  "The hoops: {parts.join("; ")}."
+}
