@@ -1,8 +1,8 @@
 // The state of the act that's being played.
+import ./motion
 import ./rules/acts { Billing, Puzzle }
 import ./rules/hoop { Direction }
 import ./rules/routine { Routine }
-import ./scene { Scene, rings_of }
 import ./words
 
 pub var puzzle = Puzzle(:act(1))
@@ -19,12 +19,13 @@ pub fn begin(billing: Billing) {
   @puzzle = Puzzle(billing)
   @rehearsal = Routine(@puzzle.start)
   @remark = none
+  motion.cut_to(@rehearsal)
 }
 
 pub fn sway(direction: Direction) {
   if @is_solved { return }
   @remark = @pose.mishap(direction).map(mishap => words.refusal(mishap, @pose))
-  _ = @rehearsal.sway(direction)
+  if @rehearsal.sway(direction) { motion.follow(@rehearsal) }
 }
 
 pub fn undo() {
@@ -36,6 +37,5 @@ pub fn restart() { rewind(0) }
 fn rewind(count: Size) {
   @rehearsal.rewind(count)
   @remark = none
+  motion.follow(@rehearsal)
 }
-
-pub fn scene_at(seconds: F64) -> Scene { Scene { rings: rings_of(@pose), seconds } }

@@ -1,6 +1,7 @@
 // What one frame shows. It's plain data, so it can be worked out and tested without a canvas.
-import ./rules/hoop { HoopSize }
-import ./rules/pose { Pose }
+import math { pi }
+import ./rules/hoop { Direction, HoopSize }
+import ./rules/routine { Routine }
 
 // A hoop as it's drawn, which may be between two heights and two leans. `turn` is in quarters,
 // clockwise from the back.
@@ -16,10 +17,40 @@ pub data Scene {
   seconds: F64 = 0.0,
 }
 
-pub fn rings_of(pose: Pose) -> List<Ring> {
-  pose.hoops.map(hoop => Ring {
-    size: hoop.size,
-    height: F64(hoop.height),
-    turn: F64(Int(hoop.lean)),
-  })
+// Goes from 0 to 1 as `part` does, but starts and stops gently.
+pub fn ease(part: F64) -> F64 {
+  done = part.clamp(0.0, 1.0)
+  done * done * (3.0 - 2.0 * done)
+}
+
+// Each sway takes one beat. Before the first and after the last, the hoops only turn.
+pub fn rings_at(routine: Routine, beat: F64) -> List<Ring> {
+  last = routine.sways.size
+  done = beat.floor().to_int_clamped(0, last)
+  next = routine.poses[min(done + 1, last)]
+  var rings = List<Ring>()
+  for place, hoop in routine.poses[done].hoops {
+    climb = F64(next.hoops[place].height - hoop.height)
+    rings.push(Ring {
+      size: hoop.size,
+      height: F64(hoop.height) + climb * ease(beat - F64(done)),
+      turn: F64(Int(hoop.lean)) + F64(hoop.size.quarters) * (beat - F64(done)),
+    })
+  }
+
+  rings
+}
+
+pub fn hips_at(routine: Routine, beat: F64) -> Hips {
+  if not (0.0 <= beat < F64(routine.sways.size)) { return Hips {} }
+  hips_toward(routine.sways[beat.to_int_clamped()], (pi * beat.floor_mod(1.0)).sin())
+}
+
+pub fn hips_toward(direction: Direction, reach: F64) -> Hips {
+  match direction {
+    :back => Hips { front: -reach }
+    :right => Hips { right: reach }
+    :front => Hips { front: reach }
+    :left => Hips { right: -reach }
+  }
 }

@@ -1,6 +1,7 @@
 // The canvas, and the loop that paints it.
 import browser
 import ./game
+import ./motion
 import ./picture/layout { Layout }
 import ./picture/picture
 import ./picture/tent
@@ -29,8 +30,14 @@ fn animate(canvas: HTMLCanvasElement) {
   pen = canvas.get_context("2d") else return
   backdrop = document.element("canvas#tent").get_context("2d") else return
   var fitted = Extent {}
+  var last_frame = await Window.next_frame()
   loop {
     now = await Window.next_frame()
+    is_calm = Window.matches_media("(prefers-reduced-motion: reduce)")
+
+    // A hidden tab gets no frames, so a long gap counts as a short one.
+    motion.advance(min(now - last_frame, 250.0) / 1000.0, is_calm)
+    last_frame = now
     extent = extent_of(canvas)
     layout = Layout(extent.width, extent.height)
     if extent != fitted {
@@ -40,7 +47,7 @@ fn animate(canvas: HTMLCanvasElement) {
       fitted = extent
     }
 
-    picture.draw(pen, layout, game.scene_at(now / 1000.0))
+    picture.draw(pen, layout, motion.current_scene())
   }
 }
 

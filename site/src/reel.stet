@@ -1,0 +1,35 @@
+// The rules move the hoops at once. The reel is a film of the routine that runs forward or backward
+// to catch up with them, so the player never has to wait for an animation.
+import ./rules/routine { Routine }
+
+const slowest_beats_a_second = 1.9
+
+// `beat` is how far into the routine the picture is, and `goal` is where it's heading.
+pub type Reel { pub readonly routine: Routine, pub readonly beat: F64 = 0.0, goal: F64 = 0.0 }
+
+pub fn Reel.new(take routine: Routine) -> Reel { Reel { routine } }
+
+// Sways that were taken back stay on the reel until others replace them, so that they can be shown
+// in reverse.
+pub fn Reel.follow(edit self, rehearsal: Routine) {
+  var shared = 0
+  for beat, sway in rehearsal.sways {
+    if @routine.sways.get(beat) != sway { break }
+    shared += 1
+  }
+
+  if shared < rehearsal.sways.size {
+    @routine = rehearsal
+    @beat = min(@beat, F64(shared))
+  }
+
+  @goal = F64(rehearsal.sways.size)
+}
+
+// It runs faster when it has further to go.
+pub fn Reel.advance(edit self, seconds: F64) {
+  step = seconds * slowest_beats_a_second * max((@goal - @beat).abs().powi(2), 1.0)
+  @beat = @goal.clamp(@beat - step, @beat + step)
+}
+
+pub fn Reel.is_at_rest(self) -> Bool { @beat == @goal }
