@@ -11,6 +11,9 @@ pub var rehearsal = Routine(@puzzle.start)
 // The answer to the player's last step, which is shown in place of the act's tip.
 pub var remark: Text? = none
 
+// The sway that the player is pointing at, whose effect the chart shows.
+pub var aim: Direction? = none
+
 pub live pose = @rehearsal.pose()
 pub live sway_count = @rehearsal.sways.size
 pub live is_solved = @pose.is_rainbow()
@@ -19,13 +22,19 @@ pub fn begin(billing: Billing) {
   @puzzle = Puzzle(billing)
   @rehearsal = Routine(@puzzle.start)
   @remark = none
+  @aim = none
   motion.cut_to(@rehearsal)
+}
+
+pub fn aim_at(direction: Direction?) {
+  @aim = if @is_solved { none } else { direction }
 }
 
 pub fn sway(direction: Direction) {
   if @is_solved { return }
   @remark = @pose.mishap(direction).map(mishap => words.refusal(mishap, @pose))
-  if @rehearsal.sway(direction) { motion.follow(@rehearsal) }
+  if @rehearsal.sway(direction) { motion.follow(@rehearsal) } else { motion.balk(direction) }
+  if @is_solved { @aim = none }
 }
 
 pub fn undo() {

@@ -20,6 +20,8 @@ view SwayButton(direction: Direction) {
     aria-label="Sway {direction.name}"
     aria-describedby="forecast-{direction.name}"
     on.click={game.sway(direction)}
+    on.pointerenter={game.aim_at(direction)}
+    on.pointerleave={game.aim_at(none)}
   >
     <span class="heading">
       <span class="arrow" style.rotate="{Int(direction) * 90}deg">

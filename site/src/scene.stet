@@ -1,11 +1,15 @@
 // What one frame shows. It's plain data, so it can be worked out and tested without a canvas.
 import math { pi }
-import ./rules/hoop { Direction, HoopSize }
+import ./rules/hoop { Direction, HoopSize, lift }
+import ./rules/pose { Pose }
 import ./rules/routine { Routine }
 
 // A hoop as it's drawn, which may be between two heights and two leans. `turn` is in quarters,
 // clockwise from the back.
-pub data Ring { size: HoopSize, height: F64, turn: F64 }
+pub data Ring { size: HoopSize, height: F64, turn: F64, cue: Cue? = none }
+
+// What a sway that the player is thinking of would do to a hoop.
+pub type Cue = climbs | sinks | is_at_risk
 
 // How far the performer has pushed her hips each way, where 1 is a full sway.
 pub data Hips { right: F64 = 0.0, front: F64 = 0.0 }
@@ -53,4 +57,26 @@ pub fn hips_toward(direction: Direction, reach: F64) -> Hips {
     :front => Hips { front: reach }
     :left => Hips { right: -reach }
   }
+}
+
+pub fn Scene.preview(edit self, pose: Pose, sway: Direction) {
+  at_risk: List<Int> = match pose.mishap(sway) {
+    some(:clash(upper, lower)) => [upper, lower]
+    some(:drops(place)) | some(:flies_off(place)) => [place]
+    none => []
+  }
+
+  for place, hoop in pose.hoops {
+    @rings[place].cue = if at_risk.has(place) {
+      some(:is_at_risk)
+    } else {
+      cue_for(lift(hoop.lean, sway))
+    }
+  }
+}
+
+table cue_for(climb: Int) -> Cue? {
+  1    => :climbs
+  -1   => :sinks
+  else => none
 }

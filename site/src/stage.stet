@@ -47,7 +47,7 @@ fn animate(canvas: HTMLCanvasElement) {
       fitted = extent
     }
 
-    picture.draw(pen, layout, motion.current_scene())
+    picture.draw(pen, layout, motion.current_scene(game.aim))
   }
 }
 

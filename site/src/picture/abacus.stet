@@ -4,7 +4,7 @@ import browser
 import math { tau }
 import ../rainbow
 import ../rules/hoop { HoopSize, top_height }
-import ../scene { Ring, Scene }
+import ../scene { Cue, Ring, Scene }
 import ./layout { Layout, y_of }
 import ./paint { cream, gold, ink }
 
@@ -18,6 +18,7 @@ pub fn draw(pen: CanvasRenderingContext2D, layout: Layout, scene: Scene) {
   for place, ring in scene.rings {
     pen.save()
     pen.translate(layout.wire_x(ring.size), y_of(ring.height))
+    if ring.cue is some(cue) { draw_cue(pen, cue) }
     draw_bead(pen, ring, place + 1, rainbow.hue(place, scene.rings.size).color)
     pen.restore()
   }
@@ -54,6 +55,29 @@ fn draw_wire(pen: CanvasRenderingContext2D, x: F64, size: HoopSize) {
   pen.move_to(x, 660)
   pen.arc(x, 660, 12, -tau / 4.0, F64(size.quarters - 1) * tau / 4.0)
   pen.fill_style = gold
+  pen.fill()
+}
+
+fn draw_cue(pen: CanvasRenderingContext2D, cue: Cue) {
+  match cue {
+    :climbs => draw_pointer(pen, -1.0, cream)
+    :sinks => draw_pointer(pen, 1.0, "#b79ccb")
+    :is_at_risk => {
+      pen.begin_path()
+      pen.round_rect(-31, -17, 62, 34, 17)
+      paint.stroke(pen, 12.0, "#ff2040")
+      paint.stroke(pen, 4.0, "#ffffff")
+    }
+  }
+}
+
+// A triangle beside a bead. `way` is -1 to point up the screen, and 1 to point down.
+fn draw_pointer(pen: CanvasRenderingContext2D, way: F64, color: Str) {
+  pen.begin_path()
+  pen.move_to(-36, 16.0 * way)
+  pen.line_to(-44, 3.0 * way)
+  pen.line_to(-28, 3.0 * way)
+  pen.fill_style = color
   pen.fill()
 }
 

@@ -1,0 +1,38 @@
+import test_tabs { BrowserTab, css, wait }
+import ./looking { color_at, layout_of }
+import ./picture/layout { y_of }
+import ./playing { open }
+import ./rules/hoop { HoopSize }
+
+with test_tabs
+
+// Reads the mark beside a bead.
+fn cue(tab: BrowserTab, size: HoopSize, height: F64) -> Str {
+  wait(400ms)
+  places = layout_of(tab)
+  (x, y) = (places.wire_x(size), y_of(height))
+  if color_at(tab, places, x + 35.0, y) == "#ff2040" { return "at risk" }
+  if color_at(tab, places, x - 36.0, y - 7.0) == "#fff4de" { return "climbs" }
+  if color_at(tab, places, x - 36.0, y + 7.0) == "#b79ccb" { "sinks" } else { "unmarked" }
+}
+
+test "pointing at a sway marks the hoops that it would move" {
+  tab = open("/?act=2")
+  tab.hover("Sway right")
+  expect cue(tab, :small, 6.0) == "climbs"
+  expect cue(tab, :medium, 7.0) == "sinks"
+  expect cue(tab, :large, 5.0) == "unmarked"
+  tab.hover(css("h1"))
+  expect cue(tab, :small, 6.0) == "unmarked"
+}
+
+test "a refused sway marks the hoops that would crash, for a moment" {
+  tab = open("/?act=3")
+  for height in [6.0, 7.0] {
+    tab.press("right")
+    expect cue(tab, :small, height) == "at risk"
+  }
+
+  wait(1s)
+  expect cue(tab, :small, 7.0) == "unmarked"
+}
