@@ -57,6 +57,8 @@ main {
 
 .panel h2 { margin: 0; font: 700 1.6rem/1.2 var(--font-heading); }
 
+.cue { min-height: 3rem; font-size: 1.05rem; font-weight: 700; }
+
 .eyebrow {
   margin: 0;
   color: var(--primary);

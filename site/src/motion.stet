@@ -4,6 +4,7 @@ import ./reel { Reel }
 import ./rules/hoop { Direction }
 import ./rules/routine { Routine }
 import ./scene { Scene }
+import ./show
 
 const stumble_seconds = 0.8
 
@@ -14,36 +15,67 @@ var reel: Reel? = none
 var stumble: Stumble? = none
 var seconds = 0.0
 
+// For someone who has asked for less motion, the decorations stand still.
+var is_calm = false
+
+// How long the performance has been going, if it has begun.
+var show_seconds: F64? = none
+
+// The beat that the performance is on, where 0 is the first sway's.
+pub live performed_beat = whole_beat()
+
+fn whole_beat() -> Int? {
+  time = try @show_seconds
+  if not show.is_playing(time) { return none }
+  show.beat_at(time, (try @reel).routine.sways.size).floor().to_int()
+}
+
 pub fn cut_to(rehearsal: Routine) {
   @reel = Reel(rehearsal)
-  @stumble = none
+  follow(rehearsal)
 }
 
 pub fn follow(rehearsal: Routine) {
   if edit @reel is some(reel) { reel.follow(rehearsal) }
   @stumble = none
+  @show_seconds = none
 }
+
+pub fn replay() { @show_seconds = 0.0 }
 
 pub fn balk(direction: Direction) { @stumble = Stumble { direction } }
 
-// For someone who has asked for less motion, the decorations stand still.
-pub fn advance(elapsed: F64, is_calm: Bool) {
-  if edit @reel is some(reel) { reel.advance(elapsed) }
+pub fn advance(elapsed: F64) {
+  @is_calm = Window.matches_media("(prefers-reduced-motion: reduce)")
+  if not @is_calm { @seconds += elapsed }
   if edit @stumble is some(stumble) { stumble.part += elapsed / stumble_seconds }
-  if not is_calm { @seconds += elapsed }
+  if edit @reel is some(reel) {
+    reel.advance(elapsed)
+    if reel.is_at_rest() and reel.pose().is_rainbow() {
+      @show_seconds = (@show_seconds else 0.0) + elapsed
+    }
+  }
 }
 
 // `aim` is the sway that the player is thinking of.
 pub fn current_scene(aim: Direction?) -> Scene {
   film = @reel else return Scene { rings: [] }
-  var shown = Scene {
-    rings: scene.rings_at(film.routine, film.beat),
-    hips: scene.hips_at(film.routine, film.beat),
-    seconds: @seconds,
+  match @show_seconds {
+    some(time) => performance_scene(film.routine, time)
+    none => rehearsal_scene(film, aim)
   }
+}
 
+fn performance_scene(routine: Routine, time: F64) -> Scene {
+  last = F64(routine.sways.size)
+  beat = show.beat_at(time, routine.sways.size)
+  Scene(routine, if @is_calm { beat.clamp(0.0, last) } else { beat }, @seconds)
+}
+
+fn rehearsal_scene(film: Reel, aim: Direction?) -> Scene {
+  var shown = Scene(film.routine, film.beat, @seconds)
   if not film.is_at_rest() { return shown }
-  pose = film.routine.poses[film.beat.to_int_clamped()]
+  pose = film.pose()
   if @stumble is some(stumble) and stumble.part < 1.0 {
     wiggle = 0.5 * (1.0 - stumble.part) * (5.0 * pi * stumble.part).sin()
     shown.hips = scene.hips_toward(stumble.direction, wiggle)

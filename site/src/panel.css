@@ -48,6 +48,7 @@ dd { margin: 0; font: 700 1.6rem/1.2 var(--font-heading); }
 
 .steps .made { border: 0; background: var(--primary); color: #1b0d26; font-size: 1.15rem; font-weight: 700; }
 .steps .over-par { background: #a891b8; }
+.steps .performing { scale: 1.25; background: #fff; box-shadow: 0 0 1rem var(--primary); }
 
 /* On a phone, the score shares the title's row, and the sways come as near the stage as they can. */
 @media (max-width: 52rem), (max-height: 36rem) {

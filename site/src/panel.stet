@@ -1,7 +1,10 @@
 // Everything beside the stage: the act's name, the score and the controls.
 import icons { Icon }
 import ./game
+import ./motion
 import ./pad { Pad }
+import ./verdict { Verdict }
+import ./words
 
 pub view Panel() {
   <section class="panel" aria-label="Controls">
@@ -10,11 +13,19 @@ pub view Panel() {
       <h2>{game.puzzle.title}</h2>
     </hgroup>
     <p class="remark" class.is-reply={game.remark is not none} role="status">
-      if game.is_solved { "A rainbow!" } else { {game.remark else game.puzzle.tip} }
+      if game.is_solved {
+        {words.praise(game.sway_count, game.puzzle.par)}
+      } else {
+        {game.remark else game.puzzle.tip}
+      }
     </p>
     <Score/>
-    <Pad/>
-    <Tools/>
+    if game.is_solved {
+      <Verdict/>
+    } else {
+      <Pad/>
+      <Tools/>
+    }
     <Steps/>
   </section>
 }
@@ -46,7 +57,12 @@ view Tools() {
 view Steps() {
   <ol class="steps" aria-label="Your routine">
     for beat, sway in game.rehearsal.sways key beat {
-      <li class="made" class.over-par={beat >= game.puzzle.par} aria-label={sway.label}>
+      <li
+        class="made"
+        class.performing={motion.performed_beat == beat}
+        class.over-par={beat >= game.puzzle.par}
+        aria-label={sway.label}
+      >
         {sway.arrow}
       </li>
     }

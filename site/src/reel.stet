@@ -1,5 +1,6 @@
 // The rules move the hoops at once. The reel is a film of the routine that runs forward or backward
 // to catch up with them, so the player never has to wait for an animation.
+import ./rules/pose { Pose }
 import ./rules/routine { Routine }
 
 const slowest_beats_a_second = 1.9
@@ -33,3 +34,6 @@ pub fn Reel.advance(edit self, seconds: F64) {
 }
 
 pub fn Reel.is_at_rest(self) -> Bool { @beat == @goal }
+
+// The last pose that the picture has passed.
+pub fn Reel.pose(self) -> read Pose { @routine.poses[@beat.to_int_clamped()] }

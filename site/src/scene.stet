@@ -21,6 +21,10 @@ pub data Scene {
   seconds: F64 = 0.0,
 }
 
+pub fn Scene.new(routine: Routine, beat: F64, seconds: F64) -> Scene {
+  Scene { rings: rings_at(routine, beat), hips: hips_at(routine, beat), seconds }
+}
+
 // Goes from 0 to 1 as `part` does, but starts and stops gently.
 pub fn ease(part: F64) -> F64 {
   done = part.clamp(0.0, 1.0)

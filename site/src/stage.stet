@@ -33,10 +33,9 @@ fn animate(canvas: HTMLCanvasElement) {
   var last_frame = await Window.next_frame()
   loop {
     now = await Window.next_frame()
-    is_calm = Window.matches_media("(prefers-reduced-motion: reduce)")
 
     // A hidden tab gets no frames, so a long gap counts as a short one.
-    motion.advance(min(now - last_frame, 250.0) / 1000.0, is_calm)
+    motion.advance(min(now - last_frame, 250.0) / 1000.0)
     last_frame = now
     extent = extent_of(canvas)
     layout = Layout(extent.width, extent.height)

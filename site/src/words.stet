@@ -20,6 +20,16 @@ pub table warning(mishap: Mishap) -> Str {
   :flies_off(_) => "Would fly off"
 }
 
+pub fn praise(sway_count: Int, par: Int) -> Text {
+  challenge = if sway_count == par {
+    "It can't be done in fewer."
+  } else {
+    "It can be done in {par}."
+  }
+
+  "A rainbow in {sway_count.with_noun("sway", "sways")}! {challenge}"
+}
+
 // All that the picture shows, for someone who can't see it. These heights count from 1.
 pub fn description(pose: Pose) -> Text {
   var parts = List<Text>()
