@@ -69,7 +69,18 @@ pub fn current_scene(aim: Direction?) -> Scene {
 fn performance_scene(routine: Routine, time: F64) -> Scene {
   last = F64(routine.sways.size)
   beat = show.beat_at(time, routine.sways.size)
-  Scene(routine, if @is_calm { beat.clamp(0.0, last) } else { beat }, @seconds)
+  var shown = Scene(routine, if @is_calm { beat.clamp(0.0, last) } else { beat }, @seconds)
+  shown.darkness = show.darkness_at(time)
+  if beat > last {
+    // A calm finale skips ahead to when the confetti has settled.
+    shown.finale_seconds = if @is_calm {
+      F64.infinity()
+    } else {
+      (beat - last) * show.seconds_a_beat
+    }
+  }
+
+  shown
 }
 
 fn rehearsal_scene(film: Reel, aim: Direction?) -> Scene {

@@ -36,3 +36,10 @@ test "halfway through a sway, her hips are right out, and the hoops have gone ha
     == [(7.5, 4.5), (7.5, 1.5)]
   expect scene.hips_at(routine, 0.5).right.is_near(-1.0, 0.001)
 }
+
+test "a ribbon runs from where its hoop is, back to where it began" {
+  var routine = Routine(pose_of("S<7 L>8"))
+  expect routine.sway(:left)
+  trail = scene.rings_at(routine, 1.0)[0].trail
+  expect [trail[0], trail[10], trail[20], trail[79]] == [8.0, 7.5, 7.0, 7.0]
+}
