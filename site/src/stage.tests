@@ -11,9 +11,10 @@ fn cue(tab: BrowserTab, size: HoopSize, height: F64) -> Str {
   wait(400ms)
   places = layout_of(tab)
   (x, y) = (places.wire_x(size), y_of(height))
+  bead = color_at(tab, places, x - 3.0, y - 11.0)
   if color_at(tab, places, x + 35.0, y) == "#ff2040" { return "at risk" }
-  if color_at(tab, places, x - 36.0, y - 7.0) == "#fff4de" { return "climbs" }
-  if color_at(tab, places, x - 36.0, y + 7.0) == "#b79ccb" { "sinks" } else { "unmarked" }
+  if color_at(tab, places, x - 36.0, y - 7.0) == bead { return "climbs" }
+  if color_at(tab, places, x - 36.0, y + 7.0) == bead { "sinks" } else { "unmarked" }
 }
 
 test "pointing at a sway marks the hoops that it would move" {

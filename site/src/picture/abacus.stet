@@ -18,8 +18,9 @@ pub fn draw(pen: CanvasRenderingContext2D, layout: Layout, scene: Scene) {
   for place, ring in scene.rings {
     pen.save()
     pen.translate(layout.wire_x(ring.size), y_of(ring.height))
-    if ring.cue is some(cue) { draw_cue(pen, cue) }
-    draw_bead(pen, ring, place + 1, rainbow.hue(place, scene.rings.size).color)
+    color = rainbow.hue(place, scene.rings.size).color
+    if ring.cue is some(cue) { draw_cue(pen, cue, color) }
+    draw_bead(pen, ring, place + 1, color)
     pen.restore()
   }
 }
@@ -58,10 +59,10 @@ fn draw_wire(pen: CanvasRenderingContext2D, x: F64, size: HoopSize) {
   pen.fill()
 }
 
-fn draw_cue(pen: CanvasRenderingContext2D, cue: Cue) {
+fn draw_cue(pen: CanvasRenderingContext2D, cue: Cue, color: Str) {
   match cue {
-    :climbs => draw_pointer(pen, -1.0, cream)
-    :sinks => draw_pointer(pen, 1.0, "#b79ccb")
+    :climbs => draw_pointer(pen, -1.0, color)
+    :sinks => draw_pointer(pen, 1.0, color)
     :is_at_risk => {
       pen.begin_path()
       pen.round_rect(-31, -17, 62, 34, 17)
