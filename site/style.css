@@ -8,12 +8,15 @@
   --background: #170b21;
   --foreground: #fff4de;
   --card: #261433;
+  --sidebar: #261433;
   --popover: #21112d;
   --muted: #2d183c;
   --accent: #3a2150;
+  --secondary: #2d183c;
   --muted-foreground: #c3aecb;
   --border: #432a54;
   --primary: #f3c565;
+  --primary-text: #f3c565;
   --primary-foreground: #1b0d26;
 }
 
@@ -56,6 +59,8 @@ main {
 }
 
 .panel h2 { margin: 0; font: 700 1.6rem/1.2 var(--font-heading); }
+
+dialog h2 { font: 700 1.4rem var(--font-heading); }
 
 .cue { min-height: 3rem; font-size: 1.05rem; font-weight: 700; }
 

@@ -3,6 +3,7 @@ import site
 import ./address
 import ./game
 import ./keys
+import ./masthead { Masthead }
 import ./panel { Panel }
 import ./stage { Stage }
 
@@ -18,7 +19,7 @@ task follow_address {
 
 view Page() {
   <div class="circus dark" on.keydown={keys.press(event)}>
-    <header><h1>"A Waist Full of Hoops"</h1></header>
+    <Masthead/>
     <main>
       <Stage/>
       <Panel/>

@@ -1,7 +1,9 @@
 // The state of the act that's being played.
+import storage
 import ./motion
 import ./rules/acts { Billing, Puzzle }
 import ./rules/hoop { Direction }
+import ./rules/progress { Progress, stars_for }
 import ./rules/routine { Routine }
 import ./words
 
@@ -14,9 +16,13 @@ pub var remark: Text? = none
 // The sway that the player is pointing at, whose effect the chart shows.
 pub var aim: Direction? = none
 
+live saved = storage.slot("progress", Progress {})
+
+pub live progress = @saved.value
 pub live pose = @rehearsal.pose()
 pub live sway_count = @rehearsal.sways.size
 pub live is_solved = @pose.is_rainbow()
+pub live stars = stars_for(@sway_count, @puzzle.par)
 
 pub fn begin(billing: Billing) {
   @puzzle = Puzzle(billing)
@@ -34,7 +40,13 @@ pub fn sway(direction: Direction) {
   if @is_solved { return }
   @remark = @pose.mishap(direction).map(mishap => words.refusal(mishap, @pose))
   if @rehearsal.sway(direction) { motion.follow(@rehearsal) } else { motion.balk(direction) }
-  if @is_solved { @aim = none }
+  if @is_solved { finish() }
+}
+
+fn finish() {
+  @aim = none
+  (billing, earned) = (@puzzle.billing, @stars)
+  @saved.change(it => it.award(billing, earned))
 }
 
 pub fn undo() {

@@ -3,11 +3,13 @@ import icons { Icon }
 import ./address
 import ./game
 import ./motion
+import ./stars { StarRow }
 
 pub view Verdict() {
   next = game.puzzle.billing.next()
 
   <div class="verdict">
+    <div class="award"><StarRow stars={game.stars}/></div>
     <a class="button primary cue" autofocus href={address.of(next)}>"On to {next.label()}"</a>
     <button on.click={motion.replay()}><Icon name={icons.play}/>"Watch again"</button>
     <button on.click={game.restart()}><Icon name={icons.rotate_ccw}/>"Try again"</button>

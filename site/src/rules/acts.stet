@@ -90,6 +90,8 @@ const acts: List<Act> = [
   },
 ]
 
+pub fn title_of(number: ActNumber) -> Text { acts[number - 1].title }
+
 pub fn Puzzle.new(billing: Billing) -> Puzzle {
   match billing {
     :act(number) => {

@@ -1,0 +1,64 @@
+import test_tabs { BrowserTab, css, role }
+import ./playing { open, score }
+
+with test_tabs
+
+fn stars_shown(tab: BrowserTab, number: Int) -> Text {
+  tab.name_of(css(".ticket:nth-child({number}) .stars"))
+}
+
+test "an act or an encore can be picked from the playbill" {
+  tab = open("/?act=2")
+  tab.press("up")
+  tab.click("Acts")
+  tab.click(css(".ticket", showing: "The Full Dozen"))
+  expect tab.count(role(:dialog)) == 0
+  expect score(tab) == "0 sways, par 5, 16 tangles"
+  tab.click("Acts")
+  tab.click("Play Encore 1")
+  expect tab.texts(css("hgroup")) == ["Encore 1 By Popular Demand"]
+}
+
+test "the arrow keys don't sway behind the playbill" {
+  tab = open("/?act=2")
+  tab.click("Acts")
+  tab.press("up")
+  tab.press("escape")
+  tab.press("right")
+  expect tab.texts(css(".made")) == ["→"]
+}
+
+test "the best stars are kept through a worse try and a reload" {
+  tab = open("/?act=1")
+  tab.press("left")
+  expect tab.name_of(css(".award .stars")) == "3 of 3 stars"
+  tab.click("Try again")
+  for key in ["up", "left", "right"] { tab.press(key) }
+
+  expect tab.texts(role(:status)) == ["A rainbow in 3 sways! It can be done in 1."]
+  expect tab.name_of(css(".award .stars")) == "2 of 3 stars"
+  tab.reload()
+  tab.click("Acts")
+  expect stars_shown(tab, 1) == "3 of 3 stars" and stars_shown(tab, 2) == "0 of 3 stars"
+}
+
+test "two tabs that play at once keep each other's stars" {
+  (first, second) = (open("/?act=1"), open("/?act=2"))
+  second.press("right")
+  first.press("left")
+  second.press("left")
+  first.click("Acts")
+  expect first.is_visible("6 of 36 stars")
+}
+
+test "a double click on the last sway doesn't press what takes its place" {
+  tab = open("/?act=1")
+  tab.resize(each(390, 1280), 800)
+  tab.hover("Sway left")
+  for _ in 0..2 {
+    tab.pointer_down()
+    tab.pointer_up()
+  }
+
+  expect score(tab) == "1 sways, par 1, 0 tangles"
+}

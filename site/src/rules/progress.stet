@@ -1,0 +1,65 @@
+// The stars that the player has earned.
+import json { Json }
+import ./acts { Billing, act_count }
+
+pub type Stars = Int where 0 <= it <= 3
+
+pub fn stars_for(sway_count: Size, par: Size) -> Stars {
+  claim result >= 1
+  claim (result == 3) == (sway_count <= par)
+
+  if sway_count <= par { 3 } else if sway_count - par <= 2 { 2 } else { 1 }
+}
+
+pub data Progress { best: Map<Text, Stars> = Map() }
+Progress is Json
+
+// These keys are saved, so they mustn't change.
+fn key_of(billing: Billing) -> Text {
+  match billing {
+    :act(number) => "act-{number}"
+    :encore(number) => "encore-{number}"
+  }
+}
+
+pub fn Progress.stars(self, billing: Billing) -> Stars { @best.get(key_of(billing)) else 0 }
+
+pub fn Progress.award(edit self, billing: Billing, stars: Stars) {
+  claim @stars(billing) == max(stars, old @stars(billing))
+
+  // Playing again can never cost a star, here or anywhere else.
+  claim every other: Billing { @stars(other) >= (old self).stars(other) }
+
+  @best[key_of(billing)] = max(stars, @stars(billing))
+}
+
+pub fn Progress.stars_in_acts(self) -> Int {
+  var total = 0
+  for number in 1..=act_count { total += @stars(:act(number)) }
+
+  total
+}
+
+// The first puzzle that's unsolved, starting at `from`.
+pub fn Progress.first_unsolved(self, from: Billing) -> Billing {
+  var billing = from
+  for _ in 0..@best.size {
+    if @stars(billing) == 0 { break }
+    billing = billing.next()
+  }
+
+  billing
+}
+
+expect [5, 6, 7, 8].map(count => stars_for(count, 5)) == [3, 2, 2, 1]
+
+test "the first unsolved puzzle may be one that was skipped, or an encore" {
+  var progress = Progress {}
+  for number in 2..=12 { progress.award(:act(number), 2) }
+
+  progress.award(:encore(1), 3)
+  expect progress.first_unsolved(:act(1)) == :act(1)
+  progress.award(:act(1), 1)
+  expect progress.first_unsolved(:act(1)) == :encore(2)
+  expect progress.stars_in_acts() == 23
+}
