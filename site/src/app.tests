@@ -84,3 +84,15 @@ test "a screen reader is told where each hoop is" {
   expect tab.name_of(css("#ring"))
     == "The hoops: red 1 is small, at height 8, leaning front; violet 2 is large, at height 9, leaning front."
 }
+
+test "a hint names the next sway, or says how far to go back" {
+  tab = open("/?act=10")
+  tab.click("Hint")
+  expect tab.texts(role(:status)) == ["Sway back. The rainbow is 5 sways away."]
+  expect tab.name_of(css(".hinted")) == "Sway back"
+  for key in ["up", "right"] { tab.press(key) }
+
+  expect tab.count(css(".hinted")) == 0
+  tab.press("h")
+  expect tab.texts(role(:status)) == ["Undo 1 sway, and you'll be back on course for par."]
+}

@@ -2,16 +2,20 @@
 import storage
 import ./motion
 import ./rules/acts { Billing, Puzzle }
+import ./rules/hints { Hint, hint_for }
 import ./rules/hoop { Direction }
+import ./rules/pose { Mishap }
 import ./rules/progress { Progress, stars_for }
 import ./rules/routine { Routine }
 import ./words
+
+pub type Reply = refusal(Mishap) | hint(Hint)
 
 pub var puzzle = Puzzle(:act(1))
 pub var rehearsal = Routine(@puzzle.start)
 
 // The answer to the player's last step, which is shown in place of the act's tip.
-pub var remark: Text? = none
+pub var reply: Reply? = none
 
 // The sway that the player is pointing at, whose effect the chart shows.
 pub var aim: Direction? = none
@@ -24,10 +28,16 @@ pub live sway_count = @rehearsal.sways.size
 pub live is_solved = @pose.is_rainbow()
 pub live stars = stars_for(@sway_count, @puzzle.par)
 
+pub live remark = match @reply {
+  some(:refusal(mishap)) => words.refusal(mishap, @pose)
+  some(:hint(hint)) => words.advice(hint)
+  none => @puzzle.tip
+}
+
 pub fn begin(billing: Billing) {
   @puzzle = Puzzle(billing)
   @rehearsal = Routine(@puzzle.start)
-  @remark = none
+  @reply = none
   @aim = none
   motion.cut_to(@rehearsal)
 }
@@ -38,7 +48,7 @@ pub fn aim_at(direction: Direction?) {
 
 pub fn sway(direction: Direction) {
   if @is_solved { return }
-  @remark = @pose.mishap(direction).map(mishap => words.refusal(mishap, @pose))
+  @reply = @pose.mishap(direction).map(mishap => Reply.refusal(mishap))
   if @rehearsal.sway(direction) { motion.follow(@rehearsal) } else { motion.balk(direction) }
   if @is_solved { finish() }
 }
@@ -49,6 +59,10 @@ fn finish() {
   @saved.change(it => it.award(billing, earned))
 }
 
+pub fn ask_for_hint() {
+  @reply = hint_for(@rehearsal, @puzzle.par).map(hint => Reply.hint(hint))
+}
+
 pub fn undo() {
   if @sway_count > 0 { rewind(@sway_count - 1) }
 }
@@ -57,6 +71,6 @@ pub fn restart() { rewind(0) }
 
 fn rewind(count: Size) {
   @rehearsal.rewind(count)
-  @remark = none
+  @reply = none
   motion.follow(@rehearsal)
 }

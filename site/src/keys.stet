@@ -3,7 +3,7 @@ import widgets/shortcuts { Command }
 import ./game
 import ./rules/hoop { Direction }
 
-pub type Order = sway(Direction) | undo | restart
+pub type Order = sway(Direction) | undo | restart | hint
 
 pub const commands: List<Command<Order>> = [
   Command { id: :sway(:back), label: "Sway back", keys: "up" },
@@ -12,6 +12,7 @@ pub const commands: List<Command<Order>> = [
   Command { id: :sway(:right), label: "Sway right", keys: "right" },
   Command { id: :undo, label: "Undo", keys: "z" },
   Command { id: :restart, label: "Restart", keys: "r" },
+  Command { id: :hint, label: "Hint", keys: "h" },
 ]
 
 var listener = shortcuts.Listener()
@@ -23,5 +24,6 @@ pub fn press(event: KeyEvent) {
     :sway(direction) => if not event.repeat { game.sway(direction) }
     :undo => game.undo()
     :restart => game.restart()
+    :hint => game.ask_for_hint()
   }
 }

@@ -24,6 +24,7 @@
 }
 
 .sway:active { translate: 0 2px; box-shadow: none; }
+.sway.hinted { border-color: var(--primary); box-shadow: 0 0 0 2px var(--primary), 0 0 1.2rem #f3c56580; }
 .sway.refused { border: 1px dashed #7d4055; background: #21101f; }
 .refused .heading { opacity: 0.6; }
 .refused .forecast { color: #ff9aa5; }

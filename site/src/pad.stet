@@ -16,6 +16,7 @@ view SwayButton(direction: Direction) {
 
   <button
     class="sway toward-{direction.name}"
+    class.hinted={game.reply is some(:hint(:sway(advised, _))) and advised == direction}
     class.refused={@mishap is not none}
     aria-label="Sway {direction.name}"
     aria-describedby="forecast-{direction.name}"

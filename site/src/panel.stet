@@ -12,12 +12,8 @@ pub view Panel() {
       <p class="eyebrow">{game.puzzle.billing.label()}</p>
       <h2>{game.puzzle.title}</h2>
     </hgroup>
-    <p class="remark" class.is-reply={game.remark is not none} role="status">
-      if game.is_solved {
-        {words.praise(game.sway_count, game.puzzle.par)}
-      } else {
-        {game.remark else game.puzzle.tip}
-      }
+    <p class="remark" class.is-reply={game.reply is not none} role="status">
+      if game.is_solved { {words.praise(game.sway_count, game.puzzle.par)} } else { {game.remark} }
     </p>
     <Score/>
     if game.is_solved {
@@ -50,6 +46,7 @@ view Tools() {
     <button disabled={game.sway_count == 0} on.click={game.restart()}>
       <Icon name={icons.rotate_ccw}/>"Restart"
     </button>
+    <button on.click={game.ask_for_hint()}><Icon name={icons.lightbulb}/>"Hint"</button>
   </div>
 }
 

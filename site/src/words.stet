@@ -1,5 +1,6 @@
 // What the page says about the hoops.
 import ./rainbow
+import ./rules/hints { Hint }
 import ./rules/pose { Mishap, Pose }
 
 fn name_of(place: Int, pose: Pose) -> Text {
@@ -20,6 +21,15 @@ pub table warning(mishap: Mishap) -> Str {
   :flies_off(_) => "Would fly off"
 }
 
+fn sways(count: Int) -> Text { count.with_noun("sway", "sways") }
+
+pub fn advice(hint: Hint) -> Text {
+  match hint {
+    :sway(direction, to_go) => "Sway {direction.name}. The rainbow is {sways(to_go)} away."
+    :undo(count) => "Undo {sways(count)}, and you'll be back on course for par."
+  }
+}
+
 pub fn praise(sway_count: Int, par: Int) -> Text {
   challenge = if sway_count == par {
     "It can't be done in fewer."
@@ -27,7 +37,7 @@ pub fn praise(sway_count: Int, par: Int) -> Text {
     "It can be done in {par}."
   }
 
-  "A rainbow in {sway_count.with_noun("sway", "sways")}! {challenge}"
+  "A rainbow in {sways(sway_count)}! {challenge}"
 }
 
 // All that the picture shows, for someone who can't see it. These heights count from 1.
