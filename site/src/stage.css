@@ -11,3 +11,7 @@ canvas {
   width: 100%;
   height: 100%;
 }
+
+#ring { cursor: grab; touch-action: none; }
+#ring:active { cursor: grabbing; }
+#ring.is-showing { cursor: auto; touch-action: auto; }

@@ -5,6 +5,7 @@ import ./motion
 import ./picture/layout { Layout }
 import ./picture/picture
 import ./picture/tent
+import ./swipe
 import ./words
 
 // A canvas's size in the page's pixels, and how many of the screen's there are to each.
@@ -57,6 +58,11 @@ pub view Stage() {
       id="ring"
       role="img"
       aria-label={words.description(game.pose)}
+      class.is-showing={game.is_solved}
+      on.pointerdown={swipe.start(event)}
+      on.pointermove={swipe.drag(event)}
+      on.pointerup={swipe.release(event)}
+      on.pointercancel={swipe.cancel()}
       on.mount={await animate(element)}
     ></canvas>
   </div>

@@ -1,0 +1,43 @@
+import test_tabs { css }
+import ./playing { open }
+
+with test_tabs
+
+test "a drag sways the way that it mostly goes" {
+  tab = open("/?act=2")
+  for end in [(310.0, 200.0), (200.0, 320.0), (280.0, 400.0), (400.0, 290.0)] {
+    tab.point_at(css("#ring"), 300.0, 300.0)
+    tab.pointer_down()
+    tab.point_at(css("#ring"), end.0, end.1)
+    tab.pointer_up()
+  }
+
+  expect tab.texts(css(".made")) == ["↑", "←", "↓", "→"]
+}
+
+test "a drag that's brought back or interrupted makes no sway" {
+  tab = open("/?act=2")
+  tab.finger_down(css("#ring"), 300.0, 300.0)
+  tab.finger_move(css("#ring"), 400.0, 300.0)
+  tab.finger_move(css("#ring"), 305.0, 300.0)
+  tab.finger_up()
+  tab.finger_down(css("#ring"), 300.0, 300.0)
+  tab.finger_move(css("#ring"), 400.0, 300.0)
+  tab.cancel_touch()
+  expect tab.count(css(".made")) == 0
+}
+
+test "two fingers make one sway" {
+  tab = open("/?act=2")
+  for finger in 1..=2 {
+    tab.finger_down(css("#ring"), 200.0 * F64(finger), 300.0, finger: finger)
+  }
+
+  for finger in 1..=2 {
+    tab.finger_move(css("#ring"), 200.0 * F64(finger), 200.0, finger: finger)
+  }
+
+  for finger in 1..=2 { tab.finger_up(finger: finger) }
+
+  expect tab.texts(css(".made")) == ["↑"]
+}
