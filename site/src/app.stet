@@ -6,6 +6,8 @@ import ./keys
 import ./masthead { Masthead }
 import ./panel { Panel }
 import ./stage { Stage }
+import ./swipe
+import ./welcome { Welcome }
 
 const config = site.Config { base: "./" }
 
@@ -14,15 +16,19 @@ live billing = address.billing()
 task follow_address {
   restart on @billing
 
-  game.begin(@billing else :act(1))
+  swipe.cancel()
+  match @billing {
+    some(named) => game.begin(named)
+    none => game.perform_opening_number()
+  }
 }
 
 view Page() {
-  <div class="circus dark" on.keydown={keys.press(event)}>
+  <div class="circus dark" on.keydown={if @billing is not none { keys.press(event) }}>
     <Masthead/>
     <main>
       <Stage/>
-      <Panel/>
+      if @billing is none { <Welcome/> } else { <Panel/> }
     </main>
   </div>
 }

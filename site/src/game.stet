@@ -36,7 +36,16 @@ pub live remark = match @reply {
 
 pub fn begin(billing: Billing) {
   @puzzle = Puzzle(billing)
-  @rehearsal = Routine(@puzzle.start)
+  put_on(Routine(@puzzle.start))
+}
+
+pub fn perform_opening_number() {
+  put_on(acts.opening_number())
+  motion.replay()
+}
+
+fn put_on(take routine: Routine) {
+  @rehearsal = routine
   @reply = none
   @aim = none
   motion.cut_to(@rehearsal)

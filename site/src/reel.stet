@@ -6,9 +6,12 @@ import ./rules/routine { Routine }
 const slowest_beats_a_second = 1.9
 
 // `beat` is how far into the routine the picture is, and `goal` is where it's heading.
-pub type Reel { pub readonly routine: Routine, pub readonly beat: F64 = 0.0, goal: F64 = 0.0 }
+pub type Reel { pub readonly routine: Routine, pub readonly beat: F64, goal: F64 }
 
-pub fn Reel.new(take routine: Routine) -> Reel { Reel { routine } }
+pub fn Reel.new(take routine: Routine) -> Reel {
+  end = F64(routine.sways.size)
+  Reel { routine, beat: end, goal: end }
+}
 
 // Sways that were taken back stay on the reel until others replace them, so that they can be shown
 // in reverse.

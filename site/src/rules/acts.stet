@@ -2,6 +2,7 @@
 import ./hoop { Direction }
 import ./notation { pose_of }
 import ./pose { Pose }
+import ./routine { Routine }
 import ./scramble
 import ./solver
 
@@ -89,6 +90,16 @@ const acts: List<Act> = [
     hoops: "S<6 L>11 Mv12 S<3 S<2 S<1 M<8 M<7 Lv6 M^1 Lv4 Lv3",
   },
 ]
+
+// She performs this to welcome a visitor. It isn't one of the acts, so it gives none of them away.
+pub fn opening_number() -> Routine {
+  var routine = Routine(pose_of("M>10 M>9 S>10 M>7 S^8 S^7 L>12 L>11 L>10 L^1 S^2 M<3"))
+  for sway in [Direction.back, :back, :right, :front, :back, :back, :right, :left] {
+    if not routine.sway(sway) { panic("the opening number breaks the rules") }
+  }
+
+  routine
+}
 
 pub fn title_of(number: ActNumber) -> Text { acts[number - 1].title }
 

@@ -23,3 +23,5 @@ test "the encores follow the last act" {
   expect Billing.act(12).next() == :encore(1)
   expect Billing.encore(1).next() == :encore(2)
 }
+
+expect opening_number().pose().is_rainbow()

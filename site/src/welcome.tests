@@ -1,0 +1,47 @@
+import test_tabs { css, role, wait }
+import ./playing { open, score }
+
+with test_tabs
+
+test "a newcomer starts at the first act, and comes back to the next" {
+  tab = open("/")
+  tab.click("Step into the ring")
+  expect score(tab) == "0 sways, par 1, 1 tangles"
+  tab.press("left")
+  tab.visit("/")
+  tab.click("Carry on with Act 2")
+  expect score(tab) == "0 sways, par 2, 2 tangles"
+}
+
+test "the opening number can't be disturbed, and earns no stars" {
+  tab = open("/")
+  hoops = tab.name_of(css("#ring"))
+  for key in ["z", "left", "r", "up", "h"] { tab.press(key) }
+
+  wait(1s)
+  expect tab.name_of(css("#ring")) == hoops
+  expect tab.stored(:local, "progress") is none
+}
+
+test "an address that names no puzzle gets the welcome" {
+  tab = open(
+    each("/?act=0", "/?act=13", "/?act=two", "/?encore=-1", "/?encore=99999999999999999999")
+  )
+  expect tab.is_visible("Step into the ring")
+}
+
+test "saved stars that can't be read count as none" {
+  tab = open("/")
+  tab.store(:local, "progress", `{"best":{"act-1":99}}`)
+  tab.reload()
+  expect tab.is_visible("Step into the ring")
+}
+
+test "the help lists the keys, and leaves the act as it was" {
+  tab = open("/?act=2")
+  tab.press("right")
+  tab.click("How to play")
+  expect tab.has_text(role(:dialog), "Sway front")
+  tab.click("Close")
+  expect tab.texts(css(".made")) == ["→"]
+}
