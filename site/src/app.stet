@@ -1,6 +1,7 @@
 // A circus puzzle, in which a few sways sort a performer's hoops into a rainbow.
 import site
 import ./address
+import ./band { BrowserSpeaker, Speaker }
 import ./game
 import ./keys
 import ./masthead { Masthead }
@@ -8,6 +9,8 @@ import ./panel { Panel }
 import ./stage { Stage }
 import ./swipe
 import ./welcome { Welcome }
+
+with Speaker = BrowserSpeaker {}
 
 const config = site.Config { base: "./" }
 

@@ -1,6 +1,8 @@
 // The state of the act that's being played.
 import storage
+import ./band
 import ./motion
+import ./music
 import ./rules/acts { Billing, Puzzle }
 import ./rules/hints { Hint, hint_for }
 import ./rules/hoop { Direction }
@@ -58,7 +60,14 @@ pub fn aim_at(direction: Direction?) {
 pub fn sway(direction: Direction) {
   if @is_solved { return }
   @reply = @pose.mishap(direction).map(mishap => Reply.refusal(mishap))
-  if @rehearsal.sway(direction) { motion.follow(@rehearsal) } else { motion.balk(direction) }
+  if not @rehearsal.sway(direction) {
+    motion.balk(direction)
+    band.play(music.clatter)
+    return
+  }
+
+  motion.follow(@rehearsal)
+  band.play(music.for_sway(@rehearsal, @sway_count - 1))
   if @is_solved { finish() }
 }
 

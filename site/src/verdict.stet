@@ -1,11 +1,19 @@
 // What takes the place of the controls once the hoops are sorted.
 import icons { Icon }
 import ./address
+import ./band
 import ./game
 import ./motion
+import ./music
 import ./stars { StarRow }
 
 pub view Verdict() {
+  task accompany {
+    restart on motion.performed_beat
+
+    if motion.performed_beat is some(beat) { band.play(music.for_show(game.rehearsal, beat)) }
+  }
+
   next = game.puzzle.billing.next()
 
   <div class="verdict">

@@ -1,0 +1,38 @@
+import test_tabs { wait }
+import ./playing { open }
+
+data Listener { pitches: List<Int> = [] }
+
+Listener is Speaker {
+  fn sound(edit self, note: Note) { @pitches.push(note.pitch) }
+}
+
+test "a climbing hoop chimes over the bass" with test_tabs, Speaker = Listener {} {
+  tab = open("/?act=1")
+  tab.press("left")
+  expect Speaker.pitches == [-12, 19]
+}
+
+test "the sound stays off after a reload, through a whole show"
+    with test_tabs, Speaker = Listener {} {
+  tab = open("/?act=1")
+  tab.click("Sound")
+  tab.reload()
+  expect tab.attribute("Sound", "aria-pressed") == "false"
+  tab.press("left")
+  wait(5s)
+  expect Speaker.pitches.is_empty()
+}
+
+test "the opening number is silent" with test_tabs, Speaker = Listener {} {
+  _ = open("/")
+  wait(4s)
+  expect Speaker.pitches.is_empty()
+}
+
+test "a show ends with a fanfare, and then the band stops" with test_tabs, Speaker = Listener {} {
+  tab = open("/?act=1")
+  tab.press("left")
+  wait(7s)
+  expect Speaker.pitches.last() == 24 and Speaker.pitches.count(pitch => pitch == 24) == 1
+}
