@@ -11,6 +11,7 @@ test "an encore has a dozen tangled hoops, six sways from a rainbow" {
   set_time_limit(120s)
   puzzle = Puzzle(:encore(each(0, 1, 2, 3, 4, 5, 77, 1234, 65535)))
   expect puzzle.start.hoops.size == 12 and puzzle.par == 6 and puzzle.start.tangles() >= 12
+  expect puzzle.start.choices() >= 3
 }
 
 test "an encore's number decides its hoops" {

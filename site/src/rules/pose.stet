@@ -52,6 +52,9 @@ pub fn Pose.mishap(self, sway: Direction) -> Mishap? {
   none
 }
 
+// How many of the four sways can be made.
+pub fn Pose.choices(self) -> Int { Direction.all.count(sway => @mishap(sway) is none) }
+
 // A sway is safe if it keeps every hoop on the performer, and above those of its size that it's
 // above now.
 pub spec fn is_safe(pose: Pose, sway: Direction) -> Bool {

@@ -7,16 +7,22 @@ import ./solver
 const dozen = 12
 const steps_back = 6
 const fewest_tangles = 12
+const fewest_choices = 3
 
 // The same seed always gives the same puzzle.
 pub fn tangled_dozen(seed: Int) -> Pose {
   var rng = random.new(seed)
   loop {
     pose = walk_back(random_rainbow(edit rng), edit rng) else continue
-    if pose.tangles() < fewest_tangles { continue }
-    has_shortcut = solver.shortest(pose, steps_back - 1) is not none
-    if not has_shortcut { return pose }
+    if is_worth_playing(pose) { return pose }
   }
+}
+
+// It has to look tangled, begin with a real choice, and have no shortcut.
+fn is_worth_playing(pose: Pose) -> Bool {
+  pose.tangles() >= fewest_tangles
+    and pose.choices() >= fewest_choices
+    and solver.shortest(pose, steps_back - 1) is none
 }
 
 fn random_rainbow(edit rng: Rng) -> Pose {
