@@ -1,5 +1,6 @@
 // A circus puzzle, in which a few sways sort a performer's hoops into a rainbow.
 import site
+import widgets/tooltips
 import ./address
 import ./band { BrowserSpeaker, Speaker }
 import ./game
@@ -33,5 +34,6 @@ view Page() {
       <Stage/>
       if @billing is none { <Welcome/> } else { <Panel/> }
     </main>
+    <tooltips.Tooltips/>
   </div>
 }

@@ -96,3 +96,18 @@ test "a hint names the next sway, or says how far to go back" {
   tab.press("h")
   expect tab.texts(role(:status)) == ["Undo 1 sway, and you'll be back on course for par."]
 }
+
+test "a dead end is pointed out" {
+  tab = open("/?act=11")
+  for key in ["up", "down", "up", "up"] { tab.press(key) }
+
+  expect tab.count(css(".refused")) == 4
+  expect tab.has_text(role(:status), "no sway is safe")
+}
+
+test "pointing at a figure explains it" {
+  tab = open("/?act=1")
+  tab.hover(css("dt", text: "Par"))
+  wait(1s)
+  expect tab.texts(role(:tooltip)) == ["The fewest sways that can sort these hoops"]
+}

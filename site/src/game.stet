@@ -33,7 +33,7 @@ pub live stars = stars_for(@sway_count, @puzzle.par)
 pub live remark = match @reply {
   some(:refusal(mishap)) => words.refusal(mishap, @pose)
   some(:hint(hint)) => words.advice(hint)
-  none => @puzzle.tip
+  none => if @pose.choices() == 0 { words.dead_end } else { @puzzle.tip }
 }
 
 pub fn begin(billing: Billing) {

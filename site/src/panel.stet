@@ -29,10 +29,10 @@ pub view Panel() {
 view Score() {
   <dl class="score">
     <div><dt>"Sways"</dt><dd>"{game.sway_count}"</dd></div>
-    <div title="The fewest sways that can sort these hoops">
+    <div data-tip="The fewest sways that can sort these hoops">
       <dt>"Par"</dt><dd>"{game.puzzle.par}"</dd>
     </div>
-    <div title="Pairs of hoops that are level, or the wrong way up">
+    <div data-tip="Pairs of hoops that are level, or the wrong way up">
       <dt>"Tangles"</dt><dd>"{game.pose.tangles()}"</dd>
     </div>
   </dl>

@@ -3,6 +3,8 @@ import ./rainbow
 import ./rules/hints { Hint }
 import ./rules/pose { Mishap, Pose }
 
+pub const dead_end = "She's in a knot, and no sway is safe. Undo, and try another way."
+
 fn name_of(place: Int, pose: Pose) -> Text {
   "{rainbow.hue(place, pose.hoops.size).name} {place + 1}"
 }
