@@ -83,3 +83,8 @@ dialog h2 { font: 700 1.4rem var(--font-heading); }
   main { grid-template: max(20rem, 100dvh - 24.5rem) 1fr / minmax(0, 1fr); }
   .panel { border-left: 0; }
 }
+
+/* The stage grows with the window, so the controls grow to match it. */
+@media (min-width: 100rem) and (min-height: 56rem) {
+  :root { font-size: 125%; }
+}
