@@ -121,3 +121,48 @@ test "the stage and all four sways fit on the screen together" {
   expect stage.y >= 0.0 and stage.height >= 320.0 and not stage.overlaps(pad)
   expect pad.y + pad.height <= F64(height)
 }
+
+// These came from a separate search, when the acts were chosen.
+const solutions: List<Text> = [
+  "left",
+  "right left",
+  "up right right",
+  "up down right",
+  "up right left down",
+  "up left right right",
+  "down right up up down",
+  "right down up up right",
+  "up left right up up left",
+  "up left down right up",
+  "up left down down up left down",
+  "up down right up left down right left",
+]
+
+test "the whole evening can be played through, for every star" {
+  set_time_limit(120s)
+  tab = open("/?act=1")
+  for solution in solutions {
+    for key in solution.words() { tab.press(key) }
+
+    tab.click(css(".cue"))
+  }
+
+  expect tab.address() == "/?encore=1"
+  tab.click("Acts")
+  expect tab.is_visible("36 of 36 stars")
+}
+
+test "the keys still work after the button that was clicked is disabled or gone" {
+  tab = open("/?act=1")
+  tab.press("up")
+  tab.click("Undo")
+  tab.press("left")
+  tab.click("Try again")
+  tab.press("down")
+  expect tab.texts(css(".made")) == ["↓"]
+}
+
+test "nothing breaks under random use" {
+  set_time_limit(120s)
+  open(each("/", "/?act=10")).run_random_steps(40)
+}

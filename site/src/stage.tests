@@ -37,3 +37,17 @@ test "a refused sway marks the hoops that would crash, for a moment" {
   wait(1s)
   expect cue(tab, :small, 7.0) == "unmarked"
 }
+
+test "each hoop hangs out on the side that it leans to, at its own height" {
+  tab = open("/?act=5")
+  wait(600ms)
+  places = layout_of(tab)
+
+  // The medium hoop at height 9 leans right, and the large one at height 5 leans left.
+  for (color, height, side) in [("#b4ee3a", 9.0, 1.0), ("#3fa2ff", 5.0, -1.0)] {
+    reaches = List.filled_by(20, i => side * (110.0 + 4.0 * F64(i)))
+    y = y_of(height) + 6.0
+    expect reaches.any(reach => color_at(tab, places, places.performer_x + reach, y) == color)
+    expect not reaches.any(reach => color_at(tab, places, places.performer_x - reach, y) == color)
+  }
+}
