@@ -25,8 +25,13 @@ view SwayButton(direction: Direction) {
     on.pointerleave={game.aim_at(none)}
   >
     <span class="heading">
-      <span class="arrow" style.rotate="{Int(direction) * 90}deg">
-        <Icon name={icons.arrow_up}/>
+      <span class="arrow">
+        match direction {
+          :back => <Icon name={icons.arrow_up}/>
+          :right => <Icon name={icons.arrow_right}/>
+          :front => <Icon name={icons.arrow_down}/>
+          :left => <Icon name={icons.arrow_left}/>
+        }
       </span>
       {direction.label}
     </span>

@@ -51,3 +51,26 @@ test "each hoop hangs out on the side that it leans to, at its own height" {
     expect not reaches.any(reach => color_at(tab, places, places.performer_x - reach, y) == color)
   }
 }
+
+test "a drag previews its sway until it's interrupted" {
+  tab = open("/?act=2")
+  tab.finger_down(css("#ring"), 300.0, 300.0)
+  tab.finger_move(css("#ring"), 200.0, 300.0)
+  expect cue(tab, :small, 6.0) == "sinks"
+  tab.cancel_touch()
+  expect cue(tab, :small, 6.0) == "unmarked"
+}
+
+// Whether a bead has ink where only a second digit would reach.
+fn has_two_digits(tab: BrowserTab, size: HoopSize, height: F64) -> Bool {
+  places = layout_of(tab)
+  (x, y) = (places.wire_x(size), y_of(height))
+  bead = color_at(tab, places, x - 3.0, y - 11.0)
+  [-4.0, 0.0, 4.0].any(down => color_at(tab, places, x - 5.0, y + down) != bead)
+}
+
+test "the beads are numbered from 1, so the tenth is the first with two digits" {
+  tab = open("/?act=10")
+  wait(600ms)
+  expect not has_two_digits(tab, :large, 3.0) and has_two_digits(tab, :medium, 1.0)
+}
