@@ -2,13 +2,13 @@
 
 @palette { color: #f3c565 }
 
-:root, .circus {
+/* The circus is always dark, so these colors are its own and leave the light palette alone. */
+.circus.dark {
   --font-heading: "Rockwell", "Bookman Old Style", Georgia, "DejaVu Serif", serif;
   --radius: 12px;
   --background: #170b21;
   --foreground: #fff4de;
   --card: #261433;
-  --sidebar: #261433;
   --popover: #21112d;
   --muted: #2d183c;
   --accent: #3a2150;
@@ -25,6 +25,7 @@
   grid-template: auto minmax(0, 1fr) / minmax(0, 1fr);
   height: 100dvh;
   background: var(--background);
+  color: var(--foreground);
 }
 
 .circus > header {
