@@ -53,8 +53,18 @@ test "a sway that would crash two hoops is explained, and costs nothing" {
 
 test "a sway that would drop a hoop is refused" {
   tab = open("/?act=10")
+  expect tab.texts(css("#forecast-front")) == ["Would drop"]
   tab.click("Sway front")
   expect tab.texts(role(:status)) == ["That would drop purple 11 on the floor."]
+}
+
+test "a sway that would send a hoop flying is refused, and names that hoop" {
+  tab = open("/?act=12")
+  for key in ["right", "down", "left", "up"] { tab.press(key) }
+
+  expect tab.texts(css("#forecast-back")) == ["Would fly off"]
+  expect tab.texts(role(:status)) == ["That would send orange 2 flying off her fingertips."]
+  expect tab.texts(css(".made")) == ["→", "↓", "←"]
 }
 
 test "the keys sway, undo and restart, and a held arrow sways once" {

@@ -39,6 +39,7 @@ fn landing(hoop: Hoop, sway: Direction) -> Int { hoop.height + lift(hoop.lean, s
 // Returns the first thing that would go wrong with this sway, if anything would.
 pub fn Pose.mishap(self, sway: Direction) -> Mishap? {
   claim (result is none) == is_safe(self, sway)
+  claim if result is some(mishap) { would_happen(self, sway, mishap) }
 
   for i, upper in @hoops {
     if landing(upper, sway) < 0 { return :drops(i) }
@@ -50,6 +51,20 @@ pub fn Pose.mishap(self, sway: Direction) -> Mishap? {
   }
 
   none
+}
+
+// The hoops that a mishap names are the ones that the sway would do it to.
+spec fn would_happen(pose: Pose, sway: Direction, mishap: Mishap) -> Bool {
+  match mishap {
+    :drops(place) => pose.hoops.get(place) is some(hoop) and hoop.after(sway).height < 0
+    :flies_off(place) =>
+      pose.hoops.get(place) is some(hoop) and hoop.after(sway).height > top_height
+    :clash(upper, lower) => {
+      a = pose.hoops.get(upper) else return false
+      b = pose.hoops.get(lower) else return false
+      a.size == b.size and a.height > b.height and a.after(sway).height <= b.after(sway).height
+    }
+  }
 }
 
 // How many of the four sways can be made.
