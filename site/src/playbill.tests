@@ -42,6 +42,23 @@ test "the best stars are kept through a worse try and a reload" {
   expect stars_shown(tab, 1) == "3 of 3 stars" and stars_shown(tab, 2) == "0 of 3 stars"
 }
 
+// Players already have this text in their browsers, so it has to keep its meaning.
+test "stars that were saved earlier are read, and new ones are saved beside them" {
+  tab = open("/?act=2")
+  tab.store(:local, "progress", `{"best":{"act-1":1,"act-12":2,"encore-1":3}}`)
+  tab.reload()
+  for key in ["right", "left"] { tab.press(key) }
+
+  expect tab.stored(:local, "progress") == `{"best":{"act-1":1,"act-12":2,"encore-1":3,"act-2":3}}`
+  tab.click("Acts")
+  for (number, stars) in [(1, 1), (2, 3), (3, 0), (12, 2)] {
+    expect stars_shown(tab, number) == "{stars} of 3 stars"
+    expect tab.count(css(".ticket:nth-child({number}) .earned")) == stars
+  }
+
+  expect tab.is_visible("6 of 36 stars") and tab.is_visible("Play Encore 2")
+}
+
 test "two tabs that play at once keep each other's stars" {
   (first, second) = (open("/?act=1"), open("/?act=2"))
   second.press("right")

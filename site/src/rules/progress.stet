@@ -7,6 +7,7 @@ pub type Stars = Int where 0 <= it <= 3
 pub fn stars_for(sway_count: Size, par: Size) -> Stars {
   claim result >= 1
   claim (result == 3) == (sway_count <= par)
+  claim (result == 2) == (sway_count == par + 1 or sway_count == par + 2)
 
   if sway_count <= par { 3 } else if sway_count - par <= 2 { 2 } else { 1 }
 }
@@ -29,6 +30,9 @@ pub fn Progress.award(edit self, billing: Billing, stars: Stars) {
 
   // Playing again can never cost a star, here or anywhere else.
   claim every other: Billing { @stars(other) >= (old self).stars(other) }
+
+  // Nor does it give one to another puzzle.
+  claim every other: Billing { other == billing or @stars(other) == (old self).stars(other) }
 
   @best[key_of(billing)] = max(stars, @stars(billing))
 }
