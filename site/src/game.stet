@@ -4,6 +4,7 @@ import ./band
 import ./motion
 import ./music
 import ./rules/acts { Billing, Puzzle }
+import ./rules/attempt { Attempt }
 import ./rules/hints { Hint, hint_for }
 import ./rules/hoop { Direction }
 import ./rules/pose { Mishap }
@@ -13,8 +14,10 @@ import ./words
 
 pub type Reply = refusal(Mishap) | hint(Hint)
 
-pub var puzzle = Puzzle(:act(1))
-pub var rehearsal = Routine(@puzzle.start)
+var attempt = Attempt(Puzzle(:act(1)))
+
+// While a visitor is being welcomed, she performs this in place of the player's routine.
+var opening_number: Routine? = none
 
 // The answer to the player's last step, which is shown in place of the act's tip.
 pub var reply: Reply? = none
@@ -22,9 +25,11 @@ pub var reply: Reply? = none
 // The sway that the player is pointing at, whose effect the chart shows.
 pub var aim: Direction? = none
 
-live saved = storage.slot("progress", Progress {})
+live saved = storage.slot("progress", Progress())
 
 pub live progress = @saved.value
+pub live puzzle = @attempt.puzzle
+pub live rehearsal = @opening_number else @attempt.routine
 pub live pose = @rehearsal.pose()
 pub live sway_count = @rehearsal.sways.size
 pub live is_solved = @pose.is_rainbow()
@@ -37,17 +42,18 @@ pub live remark = match @reply {
 }
 
 pub fn begin(billing: Billing) {
-  @puzzle = Puzzle(billing)
-  put_on(Routine(@puzzle.start))
+  @attempt = Attempt(Puzzle(billing))
+  @opening_number = none
+  set_stage()
 }
 
 pub fn perform_opening_number() {
-  put_on(acts.opening_number())
+  @opening_number = acts.opening_number()
+  set_stage()
   motion.replay()
 }
 
-fn put_on(take routine: Routine) {
-  @rehearsal = routine
+fn set_stage() {
   @reply = none
   @aim = none
   motion.cut_to(@rehearsal)
@@ -60,7 +66,7 @@ pub fn aim_at(direction: Direction?) {
 pub fn sway(direction: Direction) {
   if @is_solved { return }
   @reply = @pose.mishap(direction).map(mishap => Reply.refusal(mishap))
-  if not @rehearsal.sway(direction) {
+  if not @attempt.sway(direction) {
     motion.balk(direction)
     band.play(music.clatter)
     return
@@ -73,8 +79,8 @@ pub fn sway(direction: Direction) {
 
 fn finish() {
   @aim = none
-  (billing, earned) = (@puzzle.billing, @stars)
-  @saved.change(it => it.award(billing, earned))
+  finished = @attempt
+  @saved.change(it => it.record(finished))
 }
 
 pub fn ask_for_hint() {
@@ -82,13 +88,14 @@ pub fn ask_for_hint() {
 }
 
 pub fn undo() {
-  if @sway_count > 0 { rewind(@sway_count - 1) }
+  made = @attempt.routine.sways.size
+  if made > 0 { rewind(made - 1) }
 }
 
 pub fn restart() { rewind(0) }
 
 fn rewind(count: Size) {
-  @rehearsal.rewind(count)
+  @attempt.rewind(count)
   @reply = none
   motion.follow(@rehearsal)
 }

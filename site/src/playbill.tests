@@ -42,6 +42,26 @@ test "the best stars are kept through a worse try and a reload" {
   expect stars_shown(tab, 1) == "3 of 3 stars" and stars_shown(tab, 2) == "0 of 3 stars"
 }
 
+test "stars are saved only at a rainbow, and under the puzzle that's being played" {
+  tab = open("/?act=2")
+  tab.press("right")
+  tab.click("Acts")
+  tab.click(css(".ticket", showing: "Trading Places"))
+  for _ in 0..4 { tab.press("up") }
+
+  expect tab.stored(:local, "progress") is none
+  tab.press("left")
+  expect tab.name_of(css(".award .stars")) == "1 of 3 stars"
+  expect tab.stored(:local, "progress") == `{"best":{"act-1":1}}`
+}
+
+test "hints, Undo, Restart and refused sways cost no stars" {
+  tab = open("/?act=3")
+  for key in ["up", "r", "right", "h", "up", "z", "up", "h", "right", "right"] { tab.press(key) }
+
+  expect tab.stored(:local, "progress") == `{"best":{"act-3":3}}`
+}
+
 // Players already have this text in their browsers, so it has to keep its meaning.
 test "stars that were saved earlier are read, and new ones are saved beside them" {
   tab = open("/?act=2")

@@ -23,6 +23,18 @@ test "the opening number can't be disturbed, and earns no stars" {
   expect tab.stored(:local, "progress") is none
 }
 
+test "going back to the opening number earns nothing for the act that was left" {
+  tab = open("/")
+  opening = tab.name_of(css("#ring"))
+  tab.click("Step into the ring")
+  tab.back()
+  tab.press("left")
+  expect tab.name_of(css("#ring")) == opening
+  tab.forward()
+  expect score(tab) == "0 sways, par 1, 1 tangles"
+  expect tab.stored(:local, "progress") is none
+}
+
 test "an address that names no puzzle gets the welcome" {
   tab = open(
     each("/?act=0", "/?act=13", "/?act=two", "/?encore=-1", "/?encore=99999999999999999999")

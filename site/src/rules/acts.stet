@@ -104,6 +104,8 @@ pub fn opening_number() -> Routine {
 pub fn title_of(number: ActNumber) -> Text { acts[number - 1].title }
 
 pub fn Puzzle.new(billing: Billing) -> Puzzle {
+  claim result.billing == billing
+
   match billing {
     :act(number) => {
       act = acts[number - 1]

@@ -1,6 +1,8 @@
 // The stars that the player has earned.
 import json { Json }
 import ./acts { Billing, act_count }
+import ./attempt { Attempt }
+import ./solver
 
 pub type Stars = Int where 0 <= it <= 3
 
@@ -12,8 +14,15 @@ pub fn stars_for(sway_count: Size, par: Size) -> Stars {
   if sway_count <= par { 3 } else if sway_count - par <= 2 { 2 } else { 1 }
 }
 
-pub data Progress { best: Map<Text, Stars> = Map() }
-Progress is Json
+// Other modules can add stars only through `record`.
+pub type Progress { best: Map<Text, Stars> = Map() }
+pub Progress is Json
+
+pub fn Progress.new() -> Progress {
+  claim every billing: Billing { result.stars(billing) == 0 }
+
+  Progress {}
+}
 
 // These keys are saved, so they mustn't change.
 fn key_of(billing: Billing) -> Text {
@@ -25,7 +34,27 @@ fn key_of(billing: Billing) -> Text {
 
 pub fn Progress.stars(self, billing: Billing) -> Stars { @best.get(key_of(billing)) else 0 }
 
-pub fn Progress.award(edit self, billing: Billing, stars: Stars) {
+pub fn Progress.record(edit self, attempt: Attempt) {
+  spec puzzle = attempt.puzzle
+  spec sways = attempt.routine.sways
+
+  // Stars go only to sways that lead from this puzzle's own start to a rainbow.
+  claim if solver.sorts(puzzle.start, sways) {
+    @stars(puzzle.billing)
+      == max(stars_for(sways.size, puzzle.par), (old self).stars(puzzle.billing))
+  } else {
+    identical(self, old self)
+  }
+
+  claim every other: Billing {
+    other == puzzle.billing or @stars(other) == (old self).stars(other)
+  }
+
+  if not attempt.is_solved() { return }
+  @award(attempt.puzzle.billing, stars_for(attempt.routine.sways.size, attempt.puzzle.par))
+}
+
+fn Progress.award(edit self, billing: Billing, stars: Stars) {
   claim @stars(billing) == max(stars, old @stars(billing))
 
   // Playing again can never cost a star, here or anywhere else.
