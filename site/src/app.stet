@@ -13,6 +13,9 @@ import ./welcome { Welcome }
 
 with Speaker = BrowserSpeaker {}
 
+// No handler saves anything but by these two, so the saved stars change only as `record` allows.
+claim never uses Storage.set except [game.save_stars, band.toggle]
+
 const config = site.Config { base: "./" }
 
 live billing = address.billing()

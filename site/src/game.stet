@@ -79,9 +79,10 @@ pub fn sway(direction: Direction) {
 
 fn finish() {
   @aim = none
-  finished = @attempt
-  @saved.change(it => it.record(finished))
+  save_stars(@attempt)
 }
+
+fn save_stars(finished: Attempt) { @saved.change(it => it.record(finished)) }
 
 pub fn ask_for_hint() {
   @reply = hint_for(@rehearsal, @puzzle.par).map(hint => Reply.hint(hint))

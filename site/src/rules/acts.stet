@@ -21,6 +21,7 @@ pub type Puzzle {
   pub readonly start: Pose,
   pub readonly par: Size,
 }
+  claim @start == start_of(@billing)
   claim any sways: [Direction] { solver.sorts(@start, sways) and sways.size == @par }
   claim every sways: [Direction] {
     if solver.sorts(@start, sways) { sways.size >= @par }
@@ -107,18 +108,24 @@ pub fn Puzzle.new(billing: Billing) -> Puzzle {
   claim result.billing == billing
 
   match billing {
-    :act(number) => {
-      act = acts[number - 1]
-      with_par(billing, act.title, act.tip, pose_of(act.hoops))
-    }
-    :encore(number) => {
+    :act(number) => with_par(billing, acts[number - 1].title, acts[number - 1].tip)
+    :encore(_) => {
       tip = "Each encore is a new tangle. Send a friend this page's address, and they'll get the same one."
-      with_par(billing, "By Popular Demand", tip, scramble.tangled_dozen(number))
+      with_par(billing, "By Popular Demand", tip)
     }
   }
 }
 
-fn with_par(billing: Billing, title: Str, tip: Str, take start: Pose) -> Puzzle {
+// Addresses are shared and stars are saved by billing, so what this returns must never change.
+fn start_of(billing: Billing) -> Pose {
+  match billing {
+    :act(number) => pose_of(acts[number - 1].hoops)
+    :encore(number) => scramble.tangled_dozen(number)
+  }
+}
+
+fn with_par(billing: Billing, title: Str, tip: Str) -> Puzzle {
+  start = start_of(billing)
   solution = solver.shortest(start, longest_par) else panic("a puzzle has no solution")
   Puzzle { billing, title, tip, start, par: solution.size }
 }
