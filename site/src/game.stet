@@ -84,9 +84,7 @@ fn finish() {
 
 fn save_stars(finished: Attempt) { @saved.change(it => it.record(finished)) }
 
-pub fn ask_for_hint() {
-  @reply = hint_for(@rehearsal, @puzzle.par).map(hint => Reply.hint(hint))
-}
+pub fn ask_for_hint() { @reply = hint_for(@attempt).map(hint => Reply.hint(hint)) }
 
 pub fn undo() {
   made = @attempt.routine.sways.size
