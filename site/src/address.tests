@@ -1,0 +1,27 @@
+import test_tabs { css }
+import ./looking { expect_beads }
+import ./playing { open }
+
+with test_tabs
+
+// acts.tests pins these too, but it doesn't run the JavaScript that a friend's browser would.
+test "an encore's address shows the hoops that it always has" {
+  tab = open("/?encore=1234")
+  expect tab.texts(css("hgroup")) == ["Encore 1234 By Popular Demand"]
+  expect_beads(tab, "M^11 M^10 L>6 L>5 L>4 M<6 S>8 S^5 S^4 S<1 Mv3 L^1")
+  tab.visit("/?encore=65535")
+  expect_beads(tab, "L>14 M>12 Sv10 L^9 S<4 S<3 Mv5 Mv4 S<0 L>5 Mv1 Lv1")
+}
+
+test "a number past the last encore doesn't wrap round to another" {
+  expect open("/?encore=65536").is_visible("Step into the ring")
+}
+
+test "an encore's stars are saved under its number, and it leads to the next" {
+  tab = open("/?encore=1234")
+  for key in "up down left up down down".words() { tab.press(key) }
+
+  expect tab.stored(:local, "progress") == `{"best":{"encore-1234":3}}`
+  tab.click("On to Encore 1235")
+  expect tab.address() == "/?encore=1235"
+}
