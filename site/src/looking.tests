@@ -24,6 +24,19 @@ table barbs(lean: Direction) -> [(F64, F64); 2] {
   :left  => [(-4.0, 4.0), (-4.0, -4.0)]
 }
 
+// Whether this frame has each hoop's bead at about its height. It leaves out the leans, which in the
+// show never hold still.
+pub fn has_beads_at(tab: BrowserTab, notation: Str) -> Bool {
+  layout = layout_of(tab)
+  hoops = pose_of(notation).hoops
+  for place, hoop in hoops {
+    (x, y) = (layout.wire_x(hoop.size), y_of(F64(hoop.height)))
+    if color_at(tab, layout, x - 3.0, y - 11.0) != rainbow.hue(place, hoops.size).color { return false }
+  }
+
+  true
+}
+
 // Expects a bead of the right color on the right wire for each hoop, with its arrow the right way.
 pub fn expect_beads(tab: BrowserTab, notation: Str) {
   // The arrows are thin, so they need a sharp screen, and time to come to rest.

@@ -61,26 +61,9 @@ pub fn advance(elapsed: F64) {
 pub fn current_scene(aim: Direction?) -> Scene {
   film = @reel else return Scene { rings: [] }
   match @show_seconds {
-    some(time) => performance_scene(film.routine, time)
+    some(time) => show.performance_scene(film.routine, time, @seconds, @is_calm)
     none => rehearsal_scene(film, aim)
   }
-}
-
-fn performance_scene(routine: Routine, time: F64) -> Scene {
-  last = F64(routine.sways.size)
-  beat = show.beat_at(time, routine.sways.size)
-  var shown = Scene(routine, if @is_calm { beat.clamp(0.0, last) } else { beat }, @seconds)
-  shown.darkness = show.darkness_at(time)
-  if beat > last {
-    // A calm finale skips ahead to when the confetti has settled.
-    shown.finale_seconds = if @is_calm {
-      F64.infinity()
-    } else {
-      (beat - last) * show.seconds_a_beat
-    }
-  }
-
-  shown
 }
 
 fn rehearsal_scene(film: Reel, aim: Direction?) -> Scene {

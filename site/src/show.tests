@@ -1,13 +1,98 @@
 import test_tabs { becomes_true, css, role, wait }
-import ./looking { color_at, expect_beads, layout_of }
+import ./looking { color_at, expect_beads, has_beads_at, layout_of }
 import ./picture/layout { y_of }
 import ./playing { open, score }
+import ./rules/hoop { Direction }
+import ./rules/notation { pose_of }
+import ./rules/pose { Pose }
 
 test "the show runs back from the rainbow, counts in, and then keeps time" {
   expect beat_at(0.0, 6) == 6.0
   expect beat_at(1.49, 6).is_near(0.0, 0.01)
   expect beat_at(1.5, 6) == -4.0
   expect beat_at(4.7, 6).is_near(6.0, 0.01)
+}
+
+fn routine_of(sways: [Direction]) -> Routine {
+  var routine = Routine(pose_of("S<7 Mv9 L^4 S>3"))
+  for sway in sways { _ = routine.sway(sway) }
+
+  routine
+}
+
+// The first sway comes 2.78 seconds into the show, and each takes 0.32.
+fn frame(routine: Routine, beat: F64, is_calm: Bool) -> Scene {
+  performance_scene(routine, 2.78 + 0.32 * beat, 0.0, is_calm)
+}
+
+fn shows(shown: Scene, pose: Pose) -> Bool {
+  for place, hoop in pose.hoops {
+    ring = shown.rings[place]
+    off_lean = (ring.turn - F64(Int(hoop.lean)) + 2.0).floor_mod(4.0) - 2.0
+    if ring.size != hoop.size or off_lean.abs() > 0.001 { return false }
+    if not ring.height.is_near(F64(hoop.height), 0.001) { return false }
+  }
+
+  shown.rings.size == pose.hoops.size
+}
+
+// How far right and how far front her hips are at the height of a sway.
+table thrust(sway: Direction) -> (F64, F64) {
+  :back  => (0.0, -1.0)
+  :right => (1.0, 0.0)
+  :front => (0.0, 1.0)
+  :left  => (-1.0, 0.0)
+}
+
+test "the show makes each sway on its beat, through each of the routine's poses" (
+  sways: List<Direction>,
+  is_calm: Bool,
+) {
+  routine = routine_of(sways)
+  for beat, pose in routine.poses { expect shows(frame(routine, F64(beat), is_calm), pose) }
+
+  for beat, sway in routine.sways {
+    midway = frame(routine, F64(beat) + 0.5, is_calm)
+    (right, front) = thrust(sway)
+    expect midway.hips.right.is_near(right, 0.001) and midway.hips.front.is_near(front, 0.001)
+    expect midway.darkness == 1.0 and midway.finale_seconds == 0.0
+  }
+}
+
+test "the hoops spin in place before and after the routine, but not for someone who wants less motion" {
+  routine = routine_of([:left, :front])
+  (beat, pose) = each((-1.5, routine.poses[0]), (3.5, routine.poses[2]))
+  expect shows(frame(routine, beat, true), pose)
+
+  lively = frame(routine, beat, false)
+  expect lively.rings.map(ring => ring.height) == pose.hoops.map(hoop => F64(hoop.height))
+  expect not shows(lively, pose)
+}
+
+test "the canvas shows each pose as its sway comes up, without those that were undone"
+    with test_tabs {
+  set_time_limit(120s)
+  tab = open("/?act=2")
+  for key in "down z up left up down right".words() { tab.press(key) }
+
+  // At this rate, a frame comes in the first eighth of each beat.
+  wait(2.4s)
+  tab.set_frame_rate(25)
+  poses = ["S>6 Lv5 M<7", "S^6 L<4 M>7", "S<6 L^5 M<6", "Sv6 L>6 M>6", "S>7 Lv6 M<6"]
+  for beat, pose in poses {
+    expect becomes_true(3s, () => tab.count(css(".performing:nth-child({beat + 1})")) == 1)
+    expect has_beads_at(tab, pose)
+  }
+
+  // The chart fades after the last sway, so the last pose is read from the hoops' ribbons, once
+  // they've unfurled. They wave, so each crosses its hoop's height somewhere along this stretch.
+  tab.set_frame_rate(5)
+  wait(2s)
+  places = layout_of(tab)
+  for (color, height) in [("#ff4757", 8.0), ("#45d95c", 6.0), ("#dd6bf7", 5.0)] {
+    reaches = List.filled_by(14, i => places.performer_x + 350.0 + 12.0 * F64(i))
+    expect reaches.any(x => color_at(tab, places, x, y_of(height)) == color)
+  }
 }
 
 test "a solved routine is performed in order, and again on request" with test_tabs {
