@@ -68,7 +68,11 @@ spec fn would_happen(pose: Pose, sway: Direction, mishap: Mishap) -> Bool {
 }
 
 // How many of the four sways can be made.
-pub fn Pose.choices(self) -> Int { Direction.all.count(sway => @mishap(sway) is none) }
+pub fn Pose.choices(self) -> Int {
+  claim (result == 0) == (every sway: Direction { not is_safe(self, sway) })
+
+  Direction.all.count(sway => @mishap(sway) is none)
+}
 
 // A sway is safe if it keeps every hoop on the performer, and above those of its size that it's
 // above now.
@@ -111,6 +115,8 @@ pub fn Pose.is_rainbow(self) -> Bool {
 
 // Counts the pairs of hoops that are level with each other, or the wrong way up.
 pub fn Pose.tangles(self) -> Int {
+  claim (result == 0) == @is_rainbow()
+
   var total = 0
   for i, hoop in @hoops {
     total += @hoops[..i].count(earlier => earlier.height <= hoop.height)

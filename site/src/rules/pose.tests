@@ -1,3 +1,4 @@
+import ./hoop { HoopSize }
 import ./notation { pose_of }
 
 test "a sway lifts the hoops that lean into it, drops those that lean away, and turns them all" {
@@ -46,4 +47,21 @@ test "a tangle is a pair that's level or the wrong way up" {
 test "only a rainbow has no tangles" {
   pose = pose_of("S<{each(0..4)} M<{each(0..4)} L<{each(0..4)}")
   expect pose.is_rainbow() == (pose.tangles() == 0)
+}
+
+test "every pair that's out of order is one tangle" (heights: List<u8>) {
+  var hoops = List<Hoop>()
+  for i, height in heights {
+    hoop = Hoop { size: HoopSize.all[i % 3], lean: :left, height: height % 15 }
+    if not hoops.has(hoop) { hoops.push(hoop) }
+  }
+
+  var pairs = 0
+  for upper in 0..hoops.size {
+    for lower in upper + 1..hoops.size {
+      if not (hoops[upper].height > hoops[lower].height) { pairs += 1 }
+    }
+  }
+
+  expect Pose.from_hoops(hoops)?.tangles() == pairs
 }
