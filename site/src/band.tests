@@ -36,3 +36,15 @@ test "a show ends with a fanfare, and then the band stops" with test_tabs, Speak
   wait(7s)
   expect Speaker.pitches.last() == 24 and Speaker.pitches.count(pitch => pitch == 24) == 1
 }
+
+test "the show plays the tune of the sways that were made" with test_tabs, Speaker = Listener {} {
+  tab = open("/?act=2")
+  for key in ["right", "left"] { tab.press(key) }
+
+  // The first sway lifts a hoop to height 7, and the second lifts one to 6.
+  expect Speaker.pitches == [-12, 16, -17, 14]
+  wait(7s)
+
+  // Each beat has a chord of three notes, and the four beats of the count-in come first.
+  expect Speaker.pitches[20..30] == [0, 4, 7, -12, 16, 0, 4, 7, -17, 14]
+}

@@ -1,4 +1,4 @@
-import test_tabs { becomes_true, css, role, wait }
+import test_tabs { BrowserTab, becomes_true, css, role, wait }
 import ./looking { color_at, expect_beads, has_beads_at, layout_of }
 import ./picture/layout { y_of }
 import ./playing { open, score }
@@ -145,4 +145,42 @@ test "the finale flies the rainbow, which is still for someone who wants less mo
   expect 0 <= bands[0] < bands[1] < bands[2]
   wait(600ms)
   expect column == List.filled_by(20, i => color_at(tab, places, 800.0, y_of(8.5) + 10.0 * F64(i)))
+}
+
+test "the confetti has already settled for someone who wants less motion" {
+  routine = routine_of([:left, :front])
+  expect frame(routine, 2.5, false).finale_seconds.is_near(0.16, 0.001)
+  expect frame(routine, 2.5, true).finale_seconds == F64.infinity()
+}
+
+// The colors along a line through the hoop at this height.
+fn across_hoop(tab: BrowserTab, height: F64) -> List<Text> {
+  places = layout_of(tab)
+  List.filled_by(30, i => color_at(tab, places, places.performer_x + 6.0 * F64(i), y_of(height)))
+}
+
+test "it's the device's setting that stills the hoops in the finale" with test_tabs {
+  is_calm = each(false, true)
+  tab = open("/?act=1")
+  tab.set_reduced_motion(is_calm)
+  tab.press("left")
+  wait(5s)
+  earlier = across_hoop(tab, 7.0)
+  wait(400ms)
+  expect (across_hoop(tab, 7.0) == earlier) == is_calm
+}
+
+test "her hips are painted where the sway takes them" with test_tabs {
+  tab = open("/?act=1")
+  tab.press("left")
+  wait(2.8s)
+  tab.set_frame_rate(25)
+  expect becomes_true(2s, () => tab.count(css(".performing")) == 1)
+  wait(140ms)
+
+  // This is the star on her leotard.
+  places = layout_of(tab)
+  offsets = [-24.0, 0.0, 24.0]
+  expect offsets.filter(x => color_at(tab, places, places.performer_x + x, 312.0) == "#dfa63f")
+    == [-24.0]
 }

@@ -1,4 +1,5 @@
 import test_tabs { css, role, wait }
+import ./looking { has_beads_at }
 import ./playing { open, score }
 
 with test_tabs
@@ -11,6 +12,14 @@ test "a newcomer starts at the first act, and comes back to the next" {
   tab.visit("/")
   tab.click("Carry on with Act 2")
   expect score(tab) == "0 sways, par 2, 2 tangles"
+}
+
+test "the opening number shows its rainbow, and runs back to perform it from the start" {
+  tab = open("/")
+  wait(400ms)
+  expect has_beads_at(tab, "M>13 M>12 S>11 M>10 S^9 S^8 L>7 L>6 L>5 L^4 S^3 M<2")
+  wait(1.6s)
+  expect has_beads_at(tab, "M>10 M>9 S>10 M>7 S^8 S^7 L>12 L>11 L>10 L^1 S^2 M<5")
 }
 
 test "the opening number can't be disturbed, and earns no stars" {
