@@ -34,3 +34,13 @@ test "each button's word, arrow and place agree with the sway that it makes" {
     tab.click("Undo")
   }
 }
+
+test "a button's forecast points up for the hoops that climb, and has their colors" {
+  tab = open("/?act=1")
+  expect tab.texts(css("#forecast-left .climbing [aria-label='Lifts']")) == ["▲"]
+  expect tab.texts(css("#forecast-left .sinking [aria-label='Drops']")) == ["▼"]
+  expect tab.attribute(css("#forecast-left .climbing .dot"), "style")
+    == "background-color: rgb(255, 71, 87);"
+  expect tab.attribute(css("#forecast-left .sinking .dot"), "style")
+    == "background-color: rgb(221, 107, 247);"
+}

@@ -52,6 +52,25 @@ test "each hoop hangs out on the side that it leans to, at its own height" {
   }
 }
 
+// How far from her the hoop of this color reaches, to the right if `side` is 1 and the left if -1.
+fn reach_of(tab: BrowserTab, color: Str, height: F64, side: F64) -> F64 {
+  places = layout_of(tab)
+  y = y_of(height) + 6.0
+  reaches = List.filled_by(40, i => 70.0 + 4.0 * F64(i))
+  furthest =
+    reaches.last_where(x => color_at(tab, places, places.performer_x + side * x, y) == color)
+  furthest else panic("there's no such hoop")
+}
+
+test "a larger hoop is painted larger" {
+  tab = open("/?act=5")
+  wait(600ms)
+  small = reach_of(tab, "#35e6b4", 4.0, 1.0)
+  medium = reach_of(tab, "#b4ee3a", 9.0, 1.0)
+  large = reach_of(tab, "#3fa2ff", 5.0, -1.0)
+  expect small < medium < large
+}
+
 test "a drag previews its sway until it's interrupted" {
   tab = open("/?act=2")
   tab.finger_down(css("#ring"), 300.0, 300.0)

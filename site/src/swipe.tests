@@ -41,3 +41,23 @@ test "two fingers make one sway" {
 
   expect tab.texts(css(".made")) == ["↑"]
 }
+
+test "a drag that began off the stage makes no sway" {
+  tab = open("/?act=2")
+  tab.hover(css("h1"))
+  tab.pointer_down()
+  tab.point_at(css("#ring"), 300.0, 300.0)
+  tab.pointer_up()
+  expect tab.count(css(".made")) == 0
+}
+
+test "a drag doesn't carry over to another puzzle" {
+  tab = open("/?act=1")
+  tab.press("left")
+  tab.click("On to Act 2")
+  tab.finger_down(css("#ring"), 300.0, 300.0)
+  tab.finger_move(css("#ring"), 400.0, 300.0)
+  tab.back()
+  tab.finger_up()
+  expect tab.count(css(".made")) == 0
+}
