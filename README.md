@@ -35,6 +35,7 @@ turns, and it doesn't count.
 - In a rainbow, each hoop is strictly higher than the next, from red down to violet. Gaps are fine.
 - Par is the fewest sways that make a rainbow. It earns three stars, up to two more sways earn two,
   and any other solution earns one. Hints and Undo cost nothing, and no act is locked.
+- An encore's number always means the same puzzle, since it's shared and has stars saved under it.
 - The browser keeps your best stars and whether the sound is on. A reload starts the act again.
 - In the show, the hoops also spin in place before the first sway and after the last. If your device
   asks for less motion, they don't, and there's no confetti.
@@ -44,26 +45,49 @@ turns, and it doesn't count.
 These hold for any hoops and any sways. The claims are in site/src/rules.
 
 - On each move of a routine, every hoop climbs or sinks by just its lean and the sway, keeps its
-  size, and turns by its size's number of quarters.
+  size, and turns clockwise by one, two or three quarters, as its size says.
 - Two hoops of one size never share a height, and never change order, however long the routine is.
   No hoop leaves the performer.
 - The rules refuse a sway only if it would break the line above, and the routine is then unchanged.
-- Taking sways back leaves the earlier part of the routine exactly as it was.
-- Hoops count as a rainbow exactly when each is higher than the next.
+  The hoops that a refusal names really would crash, drop or fly off.
+- A position counts as a dead end exactly when every sway would be refused.
+- Hoops count as a rainbow exactly when each is higher than the next, and only then have no tangles.
 - Any puzzle that loads can be solved in its par, and not in fewer sways.
-- Recording a result keeps the better of the old and new stars, and lowers no other puzzle's.
+- There's a hint for every position but a rainbow. If you can still make par, or are within three
+  sways of a rainbow, it gives the first sway of a shortest way there, and that way's length.
+  Otherwise it sends you back far enough to make par, and no further.
+- Recording a try gives stars only if its sways lead from that puzzle's own start to a rainbow:
+  three for par, two for one or two sways more, and one for anything longer.
+- Recording keeps the better of the old and new stars, and changes no other puzzle's.
+
+The compiler also checks, by a claim in app.stet, that the page writes to the browser's storage only
+from the function that records a try and the one that switches the sound.
+
+### Where the proofs stop
+
+- They cover what the rules work out, and not what the page shows or says about it, or which rule a
+  button calls.
+- That the page records a try when it's solved, by the one line of `save_stars`, is only tested.
+  Stars that are already in the browser are believed, even if someone wrote them there by hand.
+- A puzzle's own start is whatever `start_of` deals for its number. The proofs about puzzles, hints
+  and stars assume that the dealing ends, and say nothing of which hoops it deals.
 
 ## What's only tested
 
-- That the turns are one, two and three quarters, and that all twelve acts and a sample of the
-  encores load.
-- That hints lead to a rainbow, from generated positions, and that tangles are counted rightly.
+- That there are 15 heights, and that all twelve acts load, with their known solutions and pars.
+- That an encore keeps its hoops. About 400 of the 65,536 are pinned, and two of those are also read
+  back from the canvas at their addresses.
+- The number of tangles, when it isn't zero, and which puzzle is offered next.
 - That the animation ends where the rules say, however quickly the player goes.
-- The page itself: buttons, keys, dragging, addresses, saving, the show, and fitting small screens.
-  Tests read the chart, two of the hoops and the final rainbow back from the canvas's pixels.
-- When the band plays, and some of its notes. Nobody has listened to it.
+- That the show makes each sway on its beat, for generated routines, and holds still for someone who
+  wants less motion. One show is followed pose by pose in the canvas's pixels.
+- The page itself: the buttons and their arrows, keys, dragging, addresses, the wording of hints and
+  refusals, the text that's saved, and fitting small screens. Tests read the chart, three of the
+  hoops, her hips and the final rainbow back from the canvas's pixels.
+- When the band plays, and the tune of one short show. Nobody has listened to it.
 
-The rest of the scenery has only been looked at.
+The rest of the scenery, including the confetti, has only been looked at. Nothing checks that a drag
+with the right mouse button is ignored, since the test browser can't make one.
 
 ## The code
 

@@ -13,7 +13,7 @@ import ./welcome { Welcome }
 
 with Speaker = BrowserSpeaker {}
 
-// No handler saves anything but by these two, so the saved stars change only as `record` allows.
+// No other handler may save anything, so none can go round the proofs about `Progress.record`.
 claim never uses Storage.set except [game.save_stars, band.toggle]
 
 const config = site.Config { base: "./" }
