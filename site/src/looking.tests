@@ -24,14 +24,16 @@ table barbs(lean: Direction) -> [(F64, F64); 2] {
   :left  => [(-4.0, 4.0), (-4.0, -4.0)]
 }
 
-// Whether this frame has each hoop's bead at about its height. It leaves out the leans, which in the
-// show never hold still.
+// Whether this frame has each hoop's bead at about its height. It leaves out the leans, which in
+// the show never hold still.
 pub fn has_beads_at(tab: BrowserTab, notation: Str) -> Bool {
   layout = layout_of(tab)
   hoops = pose_of(notation).hoops
   for place, hoop in hoops {
     (x, y) = (layout.wire_x(hoop.size), y_of(F64(hoop.height)))
-    if color_at(tab, layout, x - 3.0, y - 11.0) != rainbow.hue(place, hoops.size).color { return false }
+    if color_at(tab, layout, x - 3.0, y - 11.0) != rainbow.hue(place, hoops.size).color {
+      return false
+    }
   }
 
   true

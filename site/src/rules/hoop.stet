@@ -18,10 +18,14 @@ pub table HoopSize | label: Str | quarters: Int {
   large            | "Large"    | 1
 }
 
-claim HoopSize.large.quarters == 1 and HoopSize.medium.quarters == 2 and HoopSize.small.quarters == 3
+claim HoopSize.large.quarters == 1
+  and HoopSize.medium.quarters == 2
+  and HoopSize.small.quarters == 3
 
 // A quarter turn goes clockwise.
-claim Direction.back.turned(1) == :right and Direction.right.turned(1) == :front and Direction.front.turned(1) == :left
+claim Direction.back.turned(1) == :right
+  and Direction.right.turned(1) == :front
+  and Direction.front.turned(1) == :left
 
 pub data Hoop { size: HoopSize, lean: Direction, height: Int }
 
