@@ -38,6 +38,17 @@ test "a refused sway marks the hoops that would crash, for a moment" {
   expect cue(tab, :small, 7.0) == "unmarked"
 }
 
+test "a sway that would lose two hoops marks them both" {
+  tab = open("/?act=10")
+  tab.press("left")
+  wait(1s)
+  tab.hover("Sway back")
+
+  // Red 1 would fly off her fingertips, and purple 11 would drop on the floor.
+  expect cue(tab, :large, 14.0) == "at risk"
+  expect cue(tab, :medium, 0.0) == "at risk"
+}
+
 test "each hoop hangs out on the side that it leans to, at its own height" {
   tab = open("/?act=5")
   wait(600ms)
