@@ -1,7 +1,7 @@
 // What one frame shows. It's plain data, so it can be worked out and tested without a canvas.
 import math { pi }
 import ./rules/hoop { Direction, HoopSize, lift }
-import ./rules/pose { Pose }
+import ./rules/pose { Pose, is_safe, spares }
 import ./rules/routine { Routine }
 
 const trail_points = 80
@@ -87,6 +87,21 @@ pub fn hips_toward(direction: Direction, reach: F64) -> Hips {
 }
 
 pub fn Scene.preview(edit self, pose: Pose, sway: Direction) {
+  // Each hoop is marked with what would become of it, however many are at risk.
+  claim every place, hoop in pose.hoops {
+    climb = hoop.after(sway).height - hoop.height
+    match @rings[place].cue {
+      some(:is_at_risk) => not spares(pose, sway, hoop)
+      some(:climbs) => spares(pose, sway, hoop) and climb > 0
+      some(:sinks) => spares(pose, sway, hoop) and climb < 0
+      none => spares(pose, sway, hoop) and climb == 0
+    }
+  }
+
+  // Nobody is warned off a sway that can be made, or led into one that can't.
+  claim is_safe(pose, sway)
+    == (every place in 0..pose.hoops.size { @rings[place].cue != some(:is_at_risk) })
+
   at_risk: List<Int> = match pose.mishap(sway) {
     some(:clash(upper, lower)) => [upper, lower]
     some(:drops(place)) | some(:flies_off(place)) => [place]

@@ -67,6 +67,17 @@ spec fn would_happen(pose: Pose, sway: Direction, mishap: Mishap) -> Bool {
   }
 }
 
+// The sway would leave this hoop on the performer, and on its own side of each that's its size.
+pub spec fn spares(pose: Pose, sway: Direction, hoop: Hoop) -> Bool {
+  height = hoop.after(sway).height
+  0 <= height <= top_height and every other in pose.hoops {
+    if other.size == hoop.size {
+      (if hoop.height > other.height { height > other.after(sway).height })
+        and (if hoop.height < other.height { height < other.after(sway).height })
+    }
+  }
+}
+
 // How many of the four sways can be made.
 pub fn Pose.choices(self) -> Int {
   claim (result == 0) == (every sway: Direction { not is_safe(self, sway) })
