@@ -91,10 +91,10 @@ pub fn Scene.preview(edit self, pose: Pose, sway: Direction) {
   claim every place, hoop in pose.hoops {
     climb = hoop.after(sway).height - hoop.height
     match @rings[place].cue {
-      some(:is_at_risk) => not spares(pose, sway, hoop)
-      some(:climbs) => spares(pose, sway, hoop) and climb > 0
-      some(:sinks) => spares(pose, sway, hoop) and climb < 0
-      none => spares(pose, sway, hoop) and climb == 0
+      some(:is_at_risk) => not spares(pose, sway, place)
+      some(:climbs) => spares(pose, sway, place) and climb > 0
+      some(:sinks) => spares(pose, sway, place) and climb < 0
+      none => spares(pose, sway, place) and climb == 0
     }
   }
 
@@ -102,14 +102,8 @@ pub fn Scene.preview(edit self, pose: Pose, sway: Direction) {
   claim is_safe(pose, sway)
     == (every place in 0..pose.hoops.size { @rings[place].cue != some(:is_at_risk) })
 
-  at_risk: List<Int> = match pose.mishap(sway) {
-    some(:clash(upper, lower)) => [upper, lower]
-    some(:drops(place)) | some(:flies_off(place)) => [place]
-    none => []
-  }
-
   for place, hoop in pose.hoops {
-    @rings[place].cue = if at_risk.has(place) {
+    @rings[place].cue = if pose.mishap_of(place, sway) is not none {
       some(:is_at_risk)
     } else {
       cue_for(lift(hoop.lean, sway))

@@ -41,16 +41,33 @@ pub fn Pose.mishap(self, sway: Direction) -> Mishap? {
   claim (result is none) == is_safe(self, sway)
   claim if result is some(mishap) { would_happen(self, sway, mishap) }
 
-  for i, upper in @hoops {
-    if landing(upper, sway) < 0 { return :drops(i) }
-    if landing(upper, sway) > top_height { return :flies_off(i) }
-    for j, lower in @hoops {
-      is_below = lower.size == upper.size and lower.height < upper.height
-      if is_below and landing(lower, sway) >= landing(upper, sway) { return :clash(i, j) }
-    }
+  for place in 0..@hoops.size {
+    if @mishap_of(place, sway) is some(mishap) { return mishap }
   }
 
   none
+}
+
+// Returns what would go wrong for one hoop, if anything would.
+pub fn Pose.mishap_of(self, place: Size, sway: Direction) -> Mishap? {
+  require place < @hoops.size
+  claim (result is none) == spares(self, sway, place)
+  claim if result is some(mishap) { would_happen(self, sway, mishap) }
+
+  hoop = @hoops[place]
+  if landing(hoop, sway) < 0 { return :drops(place) }
+  if landing(hoop, sway) > top_height { return :flies_off(place) }
+  for i, other in @hoops {
+    if would_crash(hoop, other, sway) { return :clash(place, i) }
+    if would_crash(other, hoop, sway) { return :clash(i, place) }
+  }
+
+  none
+}
+
+fn would_crash(upper: Hoop, lower: Hoop, sway: Direction) -> Bool {
+  is_above = upper.size == lower.size and upper.height > lower.height
+  is_above and landing(upper, sway) <= landing(lower, sway)
 }
 
 // The hoops that a mishap names are the ones that the sway would do it to.
@@ -68,7 +85,8 @@ spec fn would_happen(pose: Pose, sway: Direction, mishap: Mishap) -> Bool {
 }
 
 // The sway would leave this hoop on the performer, and on its own side of each that's its size.
-pub spec fn spares(pose: Pose, sway: Direction, hoop: Hoop) -> Bool {
+pub spec fn spares(pose: Pose, sway: Direction, place: Int) -> Bool {
+  hoop = pose.hoops.get(place) else return false
   height = hoop.after(sway).height
   0 <= height <= top_height and every other in pose.hoops {
     if other.size == hoop.size {
