@@ -1,5 +1,5 @@
 // Whether the page fits its window.
-import test_tabs { css }
+import test_tabs { BrowserTab, css }
 import ./playing { open }
 
 with test_tabs
@@ -24,4 +24,53 @@ test "a forecast has room for the numbers of ten hoops" {
 
   expect tab.count(css("#forecast-back .climbing .dot")) == 10
   expect not tab.overflows_horizontally(css(".dot"))
+}
+
+// These run from a laptop at 400% zoom to a large screen, and lie on both sides of each breakpoint.
+const widths = [320, 375, 480, 560, 561, 832, 833, 1600]
+const heights = [256, 375, 576, 577, 900]
+
+fn in_every_window(tab: BrowserTab, check: fn(F64)) {
+  for width in widths {
+    for height in heights {
+      tab.resize(width, height)
+      check(F64(height))
+    }
+  }
+}
+
+test "every screen has a whole stage, and nothing too wide, in every window" {
+  set_time_limit(120s)
+  (address, keys) = each(("/", ""), ("/?act=9", ""), ("/?encore=1234", "up down left up down down"))
+  tab = open(address)
+  for key in keys.words() { tab.press(key) }
+
+  in_every_window(tab, height => {
+    stage = tab.bounding_box(css("#ring"))
+    expect stage.width >= 200.0 and 200.0 <= stage.height < height
+    expect not tab.overflows_horizontally(css("html, header, .panel, .cue, button"))
+  })
+}
+
+test "each dialog fits every window" {
+  set_time_limit(120s)
+  tab = open("/?act=1")
+  tab.click(each("Acts", "How to play"))
+  in_every_window(tab, _ => { expect not tab.overflows_horizontally(css("html, dialog")) })
+}
+
+// In these encores one sway moves all twelve hoops. They divide 6 and 6, then 7 and 5, and so on to
+// 12 and none, and the larger group has all the numbers with two digits.
+test "a forecast shows each number whole, however the hoops divide" {
+  set_time_limit(120s)
+  tab = open("/?encore={each(28363, 1685, 2184, 10603, 14210, 33426, 17190)}")
+  expect tab.count(css(".dot")) >= 12
+  for width in [320, 1280] {
+    tab.resize(width, 800)
+    expect not tab.overflows_horizontally(css(".dot, .forecast"))
+    buttons = tab.bounding_boxes(css(".sway"))
+    for i, forecast in tab.bounding_boxes(css(".forecast")) {
+      expect forecast.y + forecast.height <= buttons[i].y + buttons[i].height
+    }
+  }
 }
