@@ -79,9 +79,10 @@ dialog h2 { font: 700 1.4rem var(--font-heading); }
   .panel h2 { font-size: 1.05rem; }
 }
 
-@media (max-width: 52rem) and (orientation: portrait) {
+/* The controls go under the stage wherever they'd leave it too little room beside them. */
+@media (max-width: 52rem) and (orientation: portrait), (max-width: 35rem) {
   .circus { height: auto; min-height: 100dvh; }
-  main { grid-template: max(20rem, 100dvh - 24.5rem) 1fr / minmax(0, 1fr); }
+  main { grid-template: max(min(20rem, 80dvh), 100dvh - 24.5rem) 1fr / minmax(0, 1fr); }
   .panel { border-left: 0; }
 }
 

@@ -46,13 +46,15 @@
 
 .dot {
   flex: 0 1 1rem;
-  min-width: 0;
-  overflow: hidden;
   border-radius: 0.5rem;
   color: #1b0d26;
   font-weight: 700;
   letter-spacing: -0.06em;
 }
+
+/* Eight dots are too many for one line, so the climbers and sinkers then run on over both lines. */
+.forecast:has(:nth-child(8 of .dot)) { grid-template-columns: repeat(7, 1fr); align-content: center; gap: 2px 1px; }
+.forecast:has(:nth-child(8 of .dot)) .movers { display: contents; }
 
 @media (hover: hover) {
   .sway:hover { border-color: var(--primary); }

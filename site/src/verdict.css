@@ -5,10 +5,10 @@
 .award { display: grid; place-items: center; height: 11.6rem; font-size: 4rem; }
 
 @media (max-width: 52rem), (max-height: 36rem) {
-  .award { height: 8.6rem; }
-  .verdict { grid-template-columns: repeat(3, auto); gap: 0.4rem; }
-  .verdict > a.cue { grid-column: auto; min-height: 0; font-size: inherit; }
-  .verdict :is(a, button) { padding-inline: 0.4rem; }
+  .award { width: 100%; height: 8.6rem; }
+  .verdict { display: flex; flex-wrap: wrap; gap: 0.4rem; }
+  .verdict > a.cue { min-height: 0; font-size: inherit; }
+  .verdict :is(a, button) { flex: auto; padding-inline: 0.4rem; }
   button :global(svg) { display: none; }
 }
 
