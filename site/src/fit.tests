@@ -1,5 +1,5 @@
 // Whether the page fits its window.
-import test_tabs { BrowserTab, css }
+import test_tabs { BrowserTab, css, wait }
 import ./playing { open }
 
 with test_tabs
@@ -73,4 +73,12 @@ test "a forecast shows each number whole, however the hoops divide" {
       expect forecast.y + forecast.height <= buttons[i].y + buttons[i].height
     }
   }
+}
+
+test "a rainbow doesn't scroll the show off a short phone's screen" {
+  tab = open("/?act=1")
+  tab.resize(375, 553)
+  tab.press("left")
+  wait(1s)
+  expect tab.bounding_box(css("#ring")).y >= 0.0
 }
