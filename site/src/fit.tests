@@ -82,3 +82,22 @@ test "a rainbow doesn't scroll the show off a short phone's screen" {
   wait(1s)
   expect tab.bounding_box(css("#ring")).y >= 0.0
 }
+
+fn is_stage_in_view(tab: BrowserTab, window_height: Int) -> Bool {
+  wait(400ms)
+  stage = tab.bounding_box(css("#ring"))
+  stage.y >= 0.0 and stage.y + stage.height <= F64(window_height)
+}
+
+test "the whole stage is in view whenever an act or a show begins, however far down its button was" {
+  set_time_limit(120s)
+  (width, height) = each((320, 256), (320, 568), (375, 553), (568, 320), (1280, 800))
+  tab = open("/")
+  tab.resize(width, height)
+  for control in [
+    "Step into the ring", "Sway left", "Watch again", "Try again", "Sway left", "On to Act 2",
+  ] {
+    tab.click(control)
+    expect is_stage_in_view(tab, height)
+  }
+}
