@@ -51,7 +51,16 @@ fn animate(canvas: HTMLCanvasElement) {
   }
 }
 
+// In a short window, reaching a control can scroll the stage away.
+pub fn bring_into_view() { Window.scroll_into_view("ring") }
+
 pub view Stage() {
+  task raise_curtain {
+    restart on game.puzzle.billing, game.is_solved
+
+    bring_into_view()
+  }
+
   <div class="stage">
     <canvas id="tent" aria-hidden="true"></canvas>
     <canvas

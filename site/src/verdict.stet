@@ -5,7 +5,13 @@ import ./band
 import ./game
 import ./motion
 import ./music
+import ./stage
 import ./stars { StarRow }
+
+fn watch_again() {
+  motion.replay()
+  stage.bring_into_view()
+}
 
 pub view Verdict() {
   task accompany {
@@ -19,7 +25,7 @@ pub view Verdict() {
   <div class="verdict">
     <div class="award"><StarRow stars={game.stars}/></div>
     <a class="button primary cue" autofocus href={address.of(next)}>"On to {next.label()}"</a>
-    <button on.click={motion.replay()}><Icon name={icons.play}/>"Watch again"</button>
+    <button on.click={watch_again()}><Icon name={icons.play}/>"Watch again"</button>
     <button on.click={game.restart()}><Icon name={icons.rotate_ccw}/>"Try again"</button>
   </div>
 }
