@@ -1,0 +1,102 @@
+#!/usr/bin/env python3
+"""Tries the built site in Chromium, on events that a page test has no step for."""
+import functools
+import http.server
+import json
+import os
+import shutil
+import signal
+import subprocess
+import tempfile
+import threading
+import unittest
+
+CHROMIUM = os.environ.get("CHROME") or os.environ.get("CHROME_PATH") or shutil.which("chromium")
+
+
+class Site(http.server.SimpleHTTPRequestHandler):
+    def log_message(self, *_):
+        pass
+
+
+class Tab:
+    """A browser with one tab, which is driven by the DevTools protocol."""
+
+    def __init__(self, profile):
+        # Chromium reads commands from file 3 and replies on file 4. It exits when they close.
+        self.browser = subprocess.Popen(
+            ["sh", "-c", 'exec "$@" 3<&0 4>&1 </dev/null >/dev/null 2>&1', "sh", CHROMIUM,
+             "--headless", "--no-sandbox", "--disable-background-networking",
+             "--remote-debugging-pipe", f"--user-data-dir={profile}"],
+            stdin=subprocess.PIPE, stdout=subprocess.PIPE)
+        self.session = {}
+        target = self.send("Target.createTarget", url="about:blank")
+        self.session = self.send("Target.attachToTarget", flatten=True, **target)
+
+    def close(self):
+        self.browser.communicate()
+
+    def send(self, method, **params):
+        command = {"id": 1, "method": method, "params": params, **self.session}
+        self.browser.stdin.write(json.dumps(command).encode() + b"\0")
+        self.browser.stdin.flush()
+        while "id" not in (reply := self.receive()):
+            pass
+        assert "result" in reply, reply
+        return reply["result"]
+
+    def receive(self):
+        message = bytearray()
+        while (byte := self.browser.stdout.read(1)) != b"\0":
+            assert byte, "Chromium has exited"
+            message += byte
+        return json.loads(message)
+
+    def evaluate(self, code):
+        reply = self.send("Runtime.evaluate", expression=code, returnByValue=True, awaitPromise=True)
+        assert "exceptionDetails" not in reply, reply
+        return reply["result"].get("value")
+
+    def wait_for_paint(self):
+        for _ in range(4):
+            self.evaluate("new Promise(requestAnimationFrame)")
+
+    def visit(self, address, width=1280, height=800, density=1):
+        self.send("Emulation.setDeviceMetricsOverride",
+                  width=width, height=height, deviceScaleFactor=density, mobile=False)
+        # With less motion, every frame of a pose is the same.
+        self.send("Emulation.setEmulatedMedia",
+                  features=[{"name": "prefers-reduced-motion", "value": "reduce"}])
+        self.send("Page.navigate", url=os.environ["URL"] + address)
+        while not self.evaluate("document.querySelector('.pad') !== null"):
+            pass
+        self.wait_for_paint()
+
+
+class BuiltSite(unittest.TestCase):
+    def setUp(self):
+        profile = tempfile.TemporaryDirectory(ignore_cleanup_errors=True)
+        self.addCleanup(profile.cleanup)
+        self.tab = Tab(profile.name)
+        self.addCleanup(self.tab.close)
+
+    def test_each_canvas_is_painted_as_before_when_the_browser_restores_it(self):
+        self.tab.visit("/?act=10", 375, 667, density=3)
+        for number in range(self.tab.evaluate("document.querySelectorAll('canvas').length")):
+            canvas = f"document.querySelectorAll('canvas')[{number}]"
+            with self.subTest(self.tab.evaluate(f"{canvas}.id")):
+                before = self.tab.evaluate(f"{canvas}.toDataURL()")
+                # This is what a page is left with after the graphics process restarts.
+                self.tab.evaluate(f"""{canvas}.getContext('2d').reset();
+                    {canvas}.dispatchEvent(new Event('contextrestored'))""")
+                self.tab.wait_for_paint()
+                after = self.tab.evaluate(f"{canvas}.toDataURL()")
+                self.assertTrue(after == before, "the picture has changed")
+
+
+if __name__ == "__main__":
+    signal.alarm(120)
+    site = functools.partial(Site, directory=os.environ["SITE"])
+    server = http.server.ThreadingHTTPServer(("127.0.0.1", int(os.environ["PORT"])), site)
+    threading.Thread(target=server.serve_forever, daemon=True).start()
+    unittest.main()
