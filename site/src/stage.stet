@@ -11,6 +11,10 @@ import ./words
 // A canvas's size in the page's pixels, and how many of the screen's there are to each.
 data Extent { width: F64 = 0.0, height: F64 = 0.0, density: F64 = 1.0 }
 
+// What the canvases were last fitted to. A browser that loses a canvas restores it blank and
+// unscaled, so that has to be done again.
+var fitted: Extent? = none
+
 fn extent_of(canvas: HTMLCanvasElement) -> Extent {
   Extent {
     width: F64(max(canvas.client_width, 1)),
@@ -30,7 +34,8 @@ fn fit(pen: CanvasRenderingContext2D, extent: Extent, layout: Layout) {
 fn animate(canvas: HTMLCanvasElement) {
   pen = canvas.get_context("2d") else return
   backdrop = document.element("canvas#tent").get_context("2d") else return
-  var fitted = Extent {}
+  canvas.on_contextrestored(_ => @fitted = none)
+  backdrop.canvas.on_contextrestored(_ => @fitted = none)
   var last_frame = await Window.next_frame()
   loop {
     now = await Window.next_frame()
@@ -40,11 +45,11 @@ fn animate(canvas: HTMLCanvasElement) {
     last_frame = now
     extent = extent_of(canvas)
     layout = Layout(extent.width, extent.height)
-    if extent != fitted {
+    if extent != @fitted {
       fit(pen, extent, layout)
       fit(backdrop, extent, layout)
       tent.draw(backdrop, layout)
-      fitted = extent
+      @fitted = extent
     }
 
     picture.draw(pen, layout, motion.current_scene(game.aim))
