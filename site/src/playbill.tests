@@ -88,6 +88,33 @@ test "two tabs that play at once keep each other's stars" {
   expect first.is_visible("6 of 36 stars")
 }
 
+test "a tab that slept through another's save keeps those stars" {
+  tab = open("/?act=1")
+  tab.store(:local, "progress", `{"best":{"act-2":3}}`, is_heard: false)
+  tab.press("left")
+  expect tab.stored(:local, "progress") == `{"best":{"act-2":3,"act-1":3}}`
+}
+
+test "switching the sound leaves the saved stars alone" {
+  tab = open("/?act=1")
+  tab.press("left")
+  for _ in 0..2 {
+    tab.click("Sound")
+    expect tab.stored(:local, "progress") == `{"best":{"act-1":3}}`
+  }
+}
+
+test "stars that can't be saved are reported, and go with the next save" {
+  tab = open("/?act=1")
+  tab.set_storage_full(true)
+  tab.press("left")
+  expect tab.has_text(role(:alert), "couldn't be saved")
+  tab.set_storage_full(false)
+  for key in ["enter", "right", "left"] { tab.press(key) }
+
+  expect tab.stored(:local, "progress") == `{"best":{"act-1":3,"act-2":3}}`
+}
+
 test "a double click on the last sway doesn't press what takes its place" {
   tab = open("/?act=1")
   tab.resize(each(390, 1280), 800)

@@ -14,7 +14,7 @@ pub fn stars_for(sway_count: Size, par: Size) -> Stars {
   if sway_count <= par { 3 } else if sway_count - par <= 2 { 2 } else { 1 }
 }
 
-// Other modules can add stars only through `record`.
+// Other modules can add stars only through `record`, though any that are read as JSON are believed.
 pub type Progress { best: Map<Text, Stars> = Map() }
 pub Progress is Json
 
