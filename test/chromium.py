@@ -93,6 +93,14 @@ class BuiltSite(unittest.TestCase):
                 after = self.tab.evaluate(f"{canvas}.toDataURL()")
                 self.assertTrue(after == before, "the picture has changed")
 
+    def test_only_a_drag_with_the_main_mouse_button_sways(self):
+        self.tab.visit("/?act=2")
+        for button, sways in [("right", 0), ("middle", 0), ("left", 1)]:
+            for step, x in [("mousePressed", 300), ("mouseMoved", 400), ("mouseReleased", 400)]:
+                self.tab.send("Input.dispatchMouseEvent", type=step, x=x, y=300, button=button)
+            self.tab.wait_for_paint()
+            self.assertEqual(self.tab.evaluate("document.querySelectorAll('.made').length"), sways)
+
 
 if __name__ == "__main__":
     signal.alarm(120)

@@ -2,6 +2,7 @@ import test_tabs { BrowserTab, becomes_true, css, role, wait }
 import ./looking { color_at, expect_beads, has_beads_at, layout_of }
 import ./picture/layout { y_of }
 import ./playing { open, score }
+import ./rainbow { Hue }
 import ./rules/hoop { Direction }
 import ./rules/notation { pose_of }
 import ./rules/pose { Pose }
@@ -151,6 +152,34 @@ test "the confetti has already settled for someone who wants less motion" {
   routine = routine_of([:left, :front])
   expect frame(routine, 2.5, false).finale_seconds.is_near(0.16, 0.001)
   expect frame(routine, 2.5, true).finale_seconds == F64.infinity()
+}
+
+// Whether anything in the air to her right has a color that neither of the first act's hoops has.
+fn has_confetti(tab: BrowserTab) -> Bool {
+  places = layout_of(tab)
+  for row in 0..20 {
+    for column in 0..30 {
+      color = color_at(
+        tab,
+        places,
+        places.performer_x + 150.0 + 9.0 * F64(column),
+        100.0 + 12.0 * F64(row),
+      )
+      if Hue.all.any(hue => hue is not (:red | :violet) and hue.color == color) { return true }
+    }
+  }
+
+  false
+}
+
+test "the finale has confetti, but not for someone who wants less motion" with test_tabs {
+  set_time_limit(120s)
+  is_calm = each(false, true)
+  tab = open("/?act=1")
+  tab.set_reduced_motion(is_calm)
+  tab.press("left")
+  wait(5s)
+  expect has_confetti(tab) == not is_calm
 }
 
 // The colors along a line through the hoop at this height.
