@@ -1,4 +1,4 @@
-// The puzzles: twelve acts that grow from two hoops to a dozen, and then encores without end.
+// The puzzles: twelve acts that grow from two hoops to a dozen, and then 65,536 encores.
 import ./hoop { Direction }
 import ./notation { pose_of }
 import ./pose { Pose }
