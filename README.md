@@ -12,18 +12,30 @@ arrow for its lean. Point at a sway to see what it would do.
 
 It's written in Stet, whose pages are experimental, and it has only been tried in Chromium.
 
-    stet run --watch    # serves the page
-    stet prove          # proves the claims
-    stet test           # runs the tests, which need Chromium
-    stet release        # writes the site to site/dist
+    stet run --watch      # serves the page
+    stet prove            # proves the claims
+    stet test --scripts   # runs the tests, which need Chromium and Python
+    stet release          # writes the site to site/dist
 
-## A question that the brief leaves open
+## Questions that the brief leaves open
 
 Whether a hoop climbs depends only on its lean and the sway, yet hoops of one size may never meet.
 So what happens when a sway would bring two together? If one blocked or pushed the other, its climb
 would depend on its neighbors. Here, **that sway is refused,** and the page says which hoops would
 crash. So is a sway that would take a hoop off the performer. A refused sway isn't a move: nothing
 turns, and it doesn't count.
+
+These are the owner's to settle too:
+
+- **Should a routine be kept?** Only stars are. A reload, or a visit to another puzzle, loses the
+  sways, even those of a solution. They could be kept in the address, which would also share a show.
+- **Should one damaged entry hide all the saved stars?** Today they all count as none, and the next
+  save moves the old text to the key "progress.unread". The page could keep the entries it can read.
+- **Should unsaved stars be merged with another tab's?** If a save fails, and another tab then
+  saves, this tab saves nothing more until it's reloaded, which loses its new stars. It says so at
+  each failure. It could take the better of the two tabs' stars.
+- **Will the page share a site with others?** It saves under "progress" and "sound", which another
+  page there might use too. Longer keys would need today's stars to be carried over.
 
 ## The rules
 
@@ -32,17 +44,21 @@ turns, and it doesn't count.
   rest level.
 - On every move, a large hoop turns one quarter clockwise, a medium one two, and a small one three.
 - Hoops of one size never pass each other or share a height. Hoops of different sizes may do both.
+- If a sway would go wrong in several ways, the words give the first, and the chart marks every hoop
+  that's at risk.
 - In a rainbow, each hoop is strictly higher than the next, from red down to violet. Gaps are fine.
 - Par is the fewest sways that make a rainbow. It earns three stars, up to two more sways earn two,
   and any other solution earns one. Hints and Undo cost nothing, and no act is locked.
 - An encore's number always means the same puzzle, since it's shared and has stars saved under it.
+  After encore 65535 comes encore 0.
 - The browser keeps your best stars and whether the sound is on. A reload starts the act again.
+- In a short window, the page scrolls to the stage when an act or a show begins.
 - In the show, the hoops also spin in place before the first sway and after the last. If your device
   asks for less motion, they don't, and there's no confetti.
 
 ## What's proved
 
-These hold for any hoops and any sways. The claims are in site/src/rules.
+These hold for any hoops and any sways. The claims are in site/src/rules and site/src/scene.stet.
 
 - On each move of a routine, every hoop climbs or sinks by just its lean and the sway, keeps its
   size, and turns clockwise by one, two or three quarters, as its size says.
@@ -50,7 +66,9 @@ These hold for any hoops and any sways. The claims are in site/src/rules.
   No hoop leaves the performer.
 - The rules refuse a sway only if it would break the line above, and the routine is then unchanged.
   The hoops that a refusal names really would crash, drop or fly off.
-- A position counts as a dead end exactly when every sway would be refused.
+- A sway's preview marks a hoop as at risk exactly when it would crash, drop or fly off, and marks
+  each other hoop by whether it would climb or sink. Painting those marks is only tested.
+ as a dead end exactly when every sway would be refused.
 - Hoops count as a rainbow exactly when each is higher than the next, and only then have no tangles.
 - Any puzzle that loads can be solved in its par, and not in fewer sways.
 - There's a hint for every position but a rainbow. If you can still make par, or are within three
@@ -61,7 +79,8 @@ These hold for any hoops and any sways. The claims are in site/src/rules.
 - Recording keeps the better of the old and new stars, and changes no other puzzle's.
 
 The compiler also checks, by a claim in app.stet, that the page writes to the browser's storage only
-from the function that records a try and the one that switches the sound.
+from the function that records a try and the one that switches the sound. What those two write is
+only tested.
 
 ### Where the proofs stop
 
@@ -76,18 +95,20 @@ from the function that records a try and the one that switches the sound.
 
 - That there are 15 heights, and that all twelve acts load, with their known solutions and pars.
 - That an encore keeps its hoops. About 400 of the 65,536 are pinned, and two of those are also read
-  back from the canvas at their addresses.
+  back from the canvas at their addresses. `stet run --release slow/every_encore.stet` takes a few
+  minutes to check that all of them load and are unchanged, so run it after a change to rules/.
 - The number of tangles, when it isn't zero, and which puzzle is offered next.
 - That the animation ends where the rules say, however quickly the player goes.
 - That the show makes each sway on its beat, for generated routines, and holds still for someone who
   wants less motion. One show is followed pose by pose in the canvas's pixels.
 - The page itself: the buttons and their arrows, keys, dragging, addresses, the wording of hints and
   refusals, the text that's saved, and fitting small screens. Tests read the chart, three of the
-  hoops, her hips and the final rainbow back from the canvas's pixels.
+  hoops, her hips, the confetti and the final rainbow back from the canvas's pixels.
+- That a canvas is painted again when the browser restores it, and that only the main mouse button
+  drags a sway. test/chromium.py tries these on the built site.
 - When the band plays, and the tune of one short show. Nobody has listened to it.
 
-The rest of the scenery, including the confetti, has only been looked at. Nothing checks that a drag
-with the right mouse button is ignored, since the test browser can't make one.
+The rest of the scenery has only been looked at.
 
 ## The code
 
