@@ -19,6 +19,10 @@ class Site(http.server.SimpleHTTPRequestHandler):
         pass
 
 
+SERVER = http.server.ThreadingHTTPServer(
+    ("127.0.0.1", 0), functools.partial(Site, directory=os.environ["SITE"]))
+
+
 class Tab:
     """A browser with one tab, which is driven by the DevTools protocol."""
 
@@ -67,7 +71,7 @@ class Tab:
         # With less motion, every frame of a pose is the same.
         self.send("Emulation.setEmulatedMedia",
                   features=[{"name": "prefers-reduced-motion", "value": "reduce"}])
-        self.send("Page.navigate", url=os.environ["URL"] + address)
+        self.send("Page.navigate", url=f"http://127.0.0.1:{SERVER.server_port}{address}")
         while not self.evaluate("document.querySelector('.pad') !== null"):
             pass
         self.wait_for_paint()
@@ -104,7 +108,5 @@ class BuiltSite(unittest.TestCase):
 
 if __name__ == "__main__":
     signal.alarm(120)
-    site = functools.partial(Site, directory=os.environ["SITE"])
-    server = http.server.ThreadingHTTPServer(("127.0.0.1", int(os.environ["PORT"])), site)
-    threading.Thread(target=server.serve_forever, daemon=True).start()
+    threading.Thread(target=SERVER.serve_forever, daemon=True).start()
     unittest.main()
