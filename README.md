@@ -6,9 +6,12 @@ them into a rainbow, and then watch the performer do your routine at full speed,
 Twelve acts grow from two hoops to a dozen. After them come numbered encores, each of which has an
 address that you can send to a friend.
 
-Sway with the four buttons, with the arrow keys, or by dragging on the stage. Z undoes a sway, R
-restarts and H gives a hint. The chart shows each hoop as a bead, with its place in the rainbow and an
-arrow for its lean. Point at a sway to see what it would do.
+Sway with the four buttons, with the arrow keys, or by dragging on the stage. Z undoes a sway, Y
+redoes it, X cuts the sways ahead, R restarts and H gives a hint. The chart shows each hoop as a bead,
+with its place in the rainbow and an arrow for its lean. Point at a sway to see what it would do.
+
+The row of sways is a plan, which you can go back into and change. The browser keeps it, along with
+your best solution, and you can send any solution as a link.
 
 It's written in Stet, whose pages are experimental, and it has only been tried in Chromium.
 
@@ -17,26 +20,6 @@ It's written in Stet, whose pages are experimental, and it has only been tried i
     stet test --scripts   # runs the tests, which need Chromium and Python
     stet release          # writes the site to site/dist
 
-## Questions that the brief leaves open
-
-Whether a hoop climbs depends only on its lean and the sway, yet hoops of one size may never meet.
-So what happens when a sway would bring two together? If one blocked or pushed the other, its climb
-would depend on its neighbors. Here, **that sway is refused,** and the page says which hoops would
-crash. So is a sway that would take a hoop off the performer. A refused sway isn't a move: nothing
-turns, and it doesn't count.
-
-These are the owner's to settle too:
-
-- **Should a routine be kept?** Only stars are. A reload, or a visit to another puzzle, loses the
-  sways, even those of a solution. They could be kept in the address, which would also share a show.
-- **Should one damaged entry hide all the saved stars?** Today they all count as none, and the next
-  save moves the old text to the key "progress.unread". The page could keep the entries it can read.
-- **Should unsaved stars be merged with another tab's?** If a save fails, and another tab then
-  saves, this tab saves nothing more until it's reloaded, which loses its new stars. It says so at
-  each failure. It could take the better of the two tabs' stars.
-- **Will the page share a site with others?** It saves under "progress" and "sound", which another
-  page there might use too. Longer keys would need today's stars to be carried over.
-
 ## The rules
 
 - A hoop is at one of 15 heights, and leans back, right, front or left.
@@ -44,6 +27,8 @@ These are the owner's to settle too:
   rest level.
 - On every move, a large hoop turns one quarter clockwise, a medium one two, and a small one three.
 - Hoops of one size never pass each other or share a height. Hoops of different sizes may do both.
+- A sway that would bring two of one size together is refused whole, and so is one that would take a
+  hoop off the performer. It isn't a move: nothing turns, it doesn't count, and the page says why.
 - If a sway would go wrong in several ways, the words give the first, and the chart marks every hoop
   that's at risk.
 - In a rainbow, each hoop is strictly higher than the next, from red down to violet. Gaps are fine.
@@ -51,10 +36,53 @@ These are the owner's to settle too:
   and any other solution earns one. Hints and Undo cost nothing, and no act is locked.
 - An encore's number always means the same puzzle, since it's shared and has stars saved under it.
   After encore 65535 comes encore 0.
-- The browser keeps your best stars and whether the sound is on. A reload starts the act again.
 - In a short window, the page scrolls to the stage when an act or a show begins.
 - In the show, the hoops also spin in place before the first sway and after the last. If your device
   asks for less motion, they don't, and there's no confetti.
+
+### Editing a plan
+
+- However a plan was edited, saved or sent, the hoops are only ever where its made sways lead from
+  that puzzle's start, with none refused.
+- Sways up to the marker are made, and the rest are ahead. The hoops, score, hints, stars and show go
+  by the made sways alone, so a rainbow that's only ahead earns nothing.
+- Undo and Redo move the marker by one, and picking Start or a sway moves it there, even during your
+  own show. Reaching a rainbow that way counts just as swaying to it does.
+- A new sway replaces the first sway ahead and keeps the later ones. Cut drops the sways ahead, and
+  Restart and Try again empty the plan.
+- Each sway shows the tangles that it leaves, but the first that would be refused is marked instead.
+  Trying to reach that one gives the reason, and leaves the marker where it was.
+- Sways beyond a refused one, or beyond the first rainbow, are dimmed, and picking them does nothing.
+
+### What the browser keeps
+
+- It keeps your best stars, whether the sound is on, and each puzzle's plan, marker and best.
+- A puzzle's best is its shortest solution, and the earlier on a tie. It always solves the puzzle, and
+  never gets longer. Stars from before bests were kept have none until the puzzle is solved again.
+- Opening a puzzle saves nothing. If its marker was left at a rainbow, the show begins again.
+- A plan or a best that's damaged is ignored, and costs nothing else.
+- Tabs on different puzzles keep each other's plans. Of two on one puzzle, each goes on with its own
+  plan, and the one that was changed last is kept.
+- If a plan or a best can't be saved, the page says so. The plan lasts until a reload, and is saved at
+  its next change. The best is saved when its rainbow is next reached.
+
+### Sending a show
+
+- A show's link is its puzzle's address, with `&show=` and a capital B, R, F or L for each made sway.
+  "Watch my best" is such a link.
+- A visitor only watches. Watching a link or your best never changes your stars, plans or bests.
+- If the letters are missing or unknown, a sway is refused, or the first rainbow isn't at the last
+  sway, the page says that the show can't be performed, and opens the puzzle as usual.
+- An address with an act, an encore or a show, but no real puzzle, says so on the welcome.
+
+### Limits
+
+- One damaged entry makes all the saved stars count as none. The next save moves the old text to the
+  key "progress.unread".
+- If a save of stars fails, and another tab then saves some, this tab saves no more stars until it's
+  reloaded, which loses its new ones. It says so at each failure.
+- The page saves under "progress" and "sound", and under keys such as "plan/act-1" and "best/act-1".
+  Another page on the same site mustn't use those.
 
 ## What's proved
 
@@ -68,7 +96,7 @@ These hold for any hoops and any sways. The claims are in site/src/rules and sit
   The hoops that a refusal names really would crash, drop or fly off.
 - A sway's preview marks a hoop as at risk exactly when it would crash, drop or fly off, and marks
   each other hoop by whether it would climb or sink. Painting those marks is only tested.
- as a dead end exactly when every sway would be refused.
+- Hoops count as a dead end exactly when every sway would be refused.
 - Hoops count as a rainbow exactly when each is higher than the next, and only then have no tangles.
 - Any puzzle that loads can be solved in its par, and not in fewer sways.
 - There's a hint for every position but a rainbow. If you can still make par, or are within three
