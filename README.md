@@ -96,7 +96,7 @@ These hold for any hoops and any sways. The claims are in site/src/rules and sit
   The hoops that a refusal names really would crash, drop or fly off.
 - A sway's preview marks a hoop as at risk exactly when it would crash, drop or fly off, and marks
   each other hoop by whether it would climb or sink. Painting those marks is only tested.
-- Hoops count as a dead end exactly when every sway would be refused.
+- A position counts as a dead end exactly when every sway would be refused.
 - Hoops count as a rainbow exactly when each is higher than the next, and only then have no tangles.
 - Any puzzle that loads can be solved in its par, and not in fewer sways.
 - There's a hint for every position but a rainbow. If you can still make par, or are within three

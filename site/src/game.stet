@@ -87,14 +87,16 @@ fn save_stars(finished: Attempt) { @saved.change(it => it.record(finished)) }
 pub fn ask_for_hint() { @reply = hint_for(@attempt).map(hint => Reply.hint(hint)) }
 
 pub fn undo() {
-  made = @attempt.routine.sways.size
-  if made > 0 { rewind(made - 1) }
+  made = @attempt.marker()
+  if made > 0 and @attempt.move_to(made - 1) { follow_plan() }
 }
 
-pub fn restart() { rewind(0) }
+pub fn restart() {
+  @attempt = Attempt(@puzzle)
+  follow_plan()
+}
 
-fn rewind(count: Size) {
-  @attempt.rewind(count)
+fn follow_plan() {
   @reply = none
   motion.follow(@rehearsal)
 }

@@ -1,39 +1,74 @@
-// One try at a puzzle. It keeps a routine and its puzzle together, so that a rainbow can't be
-// credited to any other.
+// One try at a puzzle: a plan of sways, and how many of them have been made. It keeps a routine and
+// its puzzle together, so that a rainbow can't be credited to any other.
 import ./acts { Puzzle }
 import ./hoop { Direction }
 import ./pose { is_safe }
-import ./routine { Routine }
+import ./routine { Routine, outcome }
 import ./solver
 
-pub type Attempt { pub readonly puzzle: Puzzle, pub readonly routine: Routine }
+// `routine` has the sways that are made. The rest of `plan` is ahead, and may not be possible.
+pub type Attempt {
+  pub readonly puzzle: Puzzle,
+  pub readonly plan: List<Direction>,
+  pub readonly routine: Routine,
+}
   claim @routine.poses[0] == @puzzle.start
+  claim @routine.sways.size <= @plan.size and @routine.sways == @plan[..@routine.sways.size]
+  // The hoops are where the made sways lead from the puzzle's start, with none refused.
+  claim outcome(@puzzle.start, @routine.sways) == some(@routine.pose())
 
 pub fn Attempt.new(take puzzle: Puzzle) -> Attempt {
-  claim result.puzzle == puzzle and result.routine.sways.is_empty()
+  claim result.puzzle == puzzle and result.routine.sways.is_empty() and result.plan.is_empty()
 
   routine = Routine(puzzle.start)
-  Attempt { puzzle, routine }
+  Attempt { puzzle, plan: [], routine }
 }
 
-// Returns false if the sway can't be made.
+// How many of the plan's sways are made.
+pub fn Attempt.marker(self) -> Size { @routine.sways.size }
+
+// Makes a sway in place of the first that's ahead. Returns false if it can't be made.
 pub fn Attempt.sway(edit self, direction: Direction) -> Bool {
-  claim result == is_safe((old @routine).pose(), direction)
+  spec pose = (old @routine).pose()
+  spec later = (old @plan)[min(old @marker() + 1, (old @plan).size)..]
+  claim result == (is_safe(pose, direction) and not pose.is_rainbow())
   claim if result {
-    @puzzle == old @puzzle and @routine.sways == old @routine.sways + [direction]
+    @puzzle == old @puzzle
+      and @routine.sways == old @routine.sways + [direction]
+      and @plan == @routine.sways + later
   }
 
   claim if not result { identical(self, old self) }
 
-  @routine.sway(direction)
+  place = @marker()
+  if @routine.pose().is_rainbow() or not @routine.sway(direction) { return false }
+  if place < @plan.size { @plan[place] = direction } else { @plan.push(direction) }
+  true
 }
 
-// Takes back all but the first `count` sways.
-pub fn Attempt.rewind(edit self, count: Size) {
-  require count <= @routine.sways.size
-  claim @puzzle == old @puzzle and @routine.sways == (old @routine.sways)[..count]
+// Leaves just the plan's first `count` sways made. Returns false if they can't all be.
+pub fn Attempt.move_to(edit self, count: Size) -> Bool {
+  claim result == (count <= @plan.size and outcome(@puzzle.start, @plan[..count]) is not none)
+  claim @puzzle == old @puzzle and @plan == old @plan
+  claim if result { @marker() == count } else { identical(self, old self) }
 
-  @routine.rewind(count)
+  if count <= @marker() {
+    @routine.rewind(count)
+    return true
+  }
+
+  if count > @plan.size { return false }
+  reached = Routine.along(@puzzle.start, @plan[..count])
+  if reached.sways.size < count { return false }
+  @routine = reached
+  true
+}
+
+// Drops the sways that are ahead.
+pub fn Attempt.cut(edit self) {
+  claim @puzzle == old @puzzle and @routine == old @routine and @plan == @routine.sways
+
+  @plan.truncate(@marker())
 }
 
 pub fn Attempt.is_solved(self) -> Bool {

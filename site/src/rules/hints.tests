@@ -10,7 +10,7 @@ test "hints lead to a rainbow from wherever the player has wandered" (
   for sway in wandering { _ = attempt.sway(sway) }
 
   was_sent_back = hint_for(attempt) is some(:undo(_))
-  if hint_for(attempt) is some(:undo(count)) { attempt.rewind(attempt.routine.sways.size - count) }
+  if hint_for(attempt) is some(:undo(count)) { expect attempt.move_to(attempt.marker() - count) }
 
   some(:sway(_, promised)) = hint_for(attempt) else {
     expect attempt.routine.pose().is_rainbow()

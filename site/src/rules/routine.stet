@@ -2,12 +2,29 @@
 import ./hoop { Direction }
 import ./pose { Pose, follows, is_safe }
 
+// Where these sways lead. It's none if one of them is refused, or comes after a rainbow.
+pub spec fn outcome(start: Pose, sways: [Direction]) -> Pose? {
+  last = sways.last() else return start
+  before = try outcome(start, sways[..sways.size - 1])
+  if before.is_rainbow() { none } else { before.after(last) }
+}
+
 pub type Routine { pub readonly poses: List<Pose>, pub readonly sways: List<Direction> }
   claim @poses.size == @sways.size + 1
   // The page only changes the hoops through a Routine, so every move that it shows keeps the rules.
   claim every i, sway in @sways { follows(@poses[i], sway, @poses[i + 1]) }
 
 pub fn Routine.new(take start: Pose) -> Routine { Routine { poses: [start], sways: [] } }
+
+// Makes the sways in turn, but stops at the first rainbow, or before the first that's refused.
+pub fn Routine.along(take start: Pose, sways: [Direction]) -> Routine {
+  var routine = Routine(start)
+  for direction in sways {
+    if routine.pose().is_rainbow() or not routine.sway(direction) { break }
+  }
+
+  routine
+}
 
 // The pose that the routine has reached.
 pub fn Routine.pose(self) -> read Pose { @poses[@sways.size] }
