@@ -24,7 +24,7 @@ test "a sway moves and turns the hoops, and Undo puts them back" {
   tab.click("Sway right")
   expect_beads(tab, "S^7 L<5 M>6")
   expect score(tab) == "1 sways, par 2, 1 tangles"
-  expect tab.texts(css(".steps li")) == ["→", "2"]
+  expect tab.texts(css(".steps li")) == ["Start", "→ 1", "2"]
   tab.click("Undo")
   expect_beads(tab, "S>6 Lv5 M<7")
   expect score(tab) == "0 sways, par 2, 2 tangles"

@@ -7,6 +7,7 @@ import ./rules/acts { Billing, Puzzle }
 import ./rules/attempt { Attempt }
 import ./rules/hints { Hint, hint_for }
 import ./rules/hoop { Direction }
+import ./rules/outlook
 import ./rules/pose { Mishap }
 import ./rules/progress { Progress, stars_for }
 import ./rules/routine { Routine }
@@ -29,6 +30,9 @@ live saved = storage.slot("progress", Progress())
 
 pub live progress = @saved.value
 pub live puzzle = @attempt.puzzle
+pub live plan = @attempt.plan
+pub live prospects = outlook.prospects(@attempt)
+pub live has_sways_ahead = @attempt.marker() < @plan.size
 pub live rehearsal = @opening_number else @attempt.routine
 pub live pose = @rehearsal.pose()
 pub live sway_count = @rehearsal.sways.size
@@ -65,16 +69,62 @@ pub fn aim_at(direction: Direction?) {
 
 pub fn sway(direction: Direction) {
   if @is_solved { return }
-  @reply = @pose.mishap(direction).map(mishap => Reply.refusal(mishap))
-  if not @attempt.sway(direction) {
+  if @attempt.sway(direction) {
+    move_on()
+  } else if @pose.mishap(direction) is some(mishap) {
+    refuse(mishap)
     motion.balk(direction)
-    band.play(music.clatter)
-    return
   }
+}
 
-  motion.follow(@rehearsal)
+// Moves the marker to the plan's sway of this number, where 0 is Start.
+pub fn pick(number: Size) {
+  from = @attempt.marker()
+  if number == from { return }
+  if @attempt.move_to(number) {
+    if number > from { move_on() } else { follow_plan() }
+  } else if @prospects.get(number - 1) is some(:refused(mishap)) {
+    refuse(mishap)
+
+    // The chart can only show what's at risk if the hoops are where the sway would find them.
+    if number == from + 1 { motion.balk(@plan[from]) }
+  }
+}
+
+pub fn undo() {
+  if @attempt.marker() > 0 { pick(@attempt.marker() - 1) }
+}
+
+pub fn redo() { pick(@attempt.marker() + 1) }
+
+pub fn cut() {
+  if not @has_sways_ahead { return }
+  @attempt.cut()
+  @reply = none
+}
+
+pub fn restart() {
+  @attempt = Attempt(@puzzle)
+  follow_plan()
+}
+
+pub fn ask_for_hint() { @reply = hint_for(@attempt).map(hint => Reply.hint(hint)) }
+
+fn refuse(mishap: Mishap) {
+  @reply = :refusal(mishap)
+  band.play(music.clatter)
+}
+
+// She has come to a later sway, whether it's new or was ahead.
+fn move_on() {
+  follow_plan()
   band.play(music.for_sway(@rehearsal, @sway_count - 1))
   if @is_solved { finish() }
+}
+
+fn follow_plan() {
+  @reply = none
+  motion.follow(@rehearsal)
 }
 
 fn finish() {
@@ -83,20 +133,3 @@ fn finish() {
 }
 
 fn save_stars(finished: Attempt) { @saved.change(it => it.record(finished)) }
-
-pub fn ask_for_hint() { @reply = hint_for(@attempt).map(hint => Reply.hint(hint)) }
-
-pub fn undo() {
-  made = @attempt.marker()
-  if made > 0 and @attempt.move_to(made - 1) { follow_plan() }
-}
-
-pub fn restart() {
-  @attempt = Attempt(@puzzle)
-  follow_plan()
-}
-
-fn follow_plan() {
-  @reply = none
-  motion.follow(@rehearsal)
-}

@@ -3,7 +3,7 @@ import widgets/shortcuts { Command }
 import ./game
 import ./rules/hoop { Direction }
 
-pub type Order = sway(Direction) | undo | restart | hint
+pub type Order = sway(Direction) | undo | redo | cut | restart | hint
 
 pub const commands: List<Command<Order>> = [
   Command { id: :sway(:back), label: "Sway back", keys: "up" },
@@ -11,6 +11,8 @@ pub const commands: List<Command<Order>> = [
   Command { id: :sway(:left), label: "Sway left", keys: "left" },
   Command { id: :sway(:right), label: "Sway right", keys: "right" },
   Command { id: :undo, label: "Undo", keys: "z" },
+  Command { id: :redo, label: "Redo", keys: "y" },
+  Command { id: :cut, label: "Cut", keys: "x" },
   Command { id: :restart, label: "Restart", keys: "r" },
   Command { id: :hint, label: "Hint", keys: "h" },
 ]
@@ -23,6 +25,8 @@ pub fn press(event: KeyEvent) {
     // Every sway counts toward the score, so a key that's held down makes only one.
     :sway(direction) => if not event.repeat { game.sway(direction) }
     :undo => game.undo()
+    :redo => game.redo()
+    :cut => game.cut()
     :restart => game.restart()
     :hint => game.ask_for_hint()
   }

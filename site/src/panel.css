@@ -22,33 +22,8 @@
 dt { color: var(--muted-foreground); font-size: 0.8rem; }
 dd { margin: 0; font: 700 1.6rem/1.2 var(--font-heading); }
 
-.tools { display: flex; gap: 0.4rem; }
+.tools { display: flex; flex-wrap: wrap; gap: 0.4rem; }
 .tools button { flex: 1; padding-inline: 0.4rem; touch-action: manipulation; }
-
-.steps {
-  display: flex;
-  flex-wrap: wrap;
-  justify-content: center;
-  gap: 0.35rem;
-  margin: 0;
-  padding: 0;
-}
-
-.steps li {
-  display: grid;
-  place-items: center;
-  width: 2rem;
-  height: 2rem;
-  margin: 0;
-  border: 1px dashed #6a4a82;
-  border-radius: 50%;
-  color: #9a80ab;
-  font-size: 0.75rem;
-}
-
-.steps .made { border: 0; background: var(--primary); color: #1b0d26; font-size: 1.15rem; font-weight: 700; }
-.steps .over-par { background: #a891b8; }
-.steps .performing { scale: 1.25; background: #fff; box-shadow: 0 0 1rem var(--primary); }
 
 /* On a phone, the score shares the title's row, and the sways come as near the stage as they can. */
 @media (max-width: 52rem), (max-height: 36rem) {

@@ -1,8 +1,8 @@
 // Everything beside the stage: the act's name, the score and the controls.
 import icons { Icon }
 import ./game
-import ./motion
 import ./pad { Pad }
+import ./steps { Steps }
 import ./verdict { Verdict }
 import ./words
 
@@ -43,26 +43,15 @@ view Tools() {
     <button disabled={game.sway_count == 0} on.click={game.undo()}>
       <Icon name={icons.undo_2}/>"Undo"
     </button>
-    <button disabled={game.sway_count == 0} on.click={game.restart()}>
+    <button disabled={not game.has_sways_ahead} on.click={game.redo()}>
+      <Icon name={icons.redo_2}/>"Redo"
+    </button>
+    <button disabled={not game.has_sways_ahead} on.click={game.cut()}>
+      <Icon name={icons.scissors}/>"Cut"
+    </button>
+    <button disabled={game.plan.is_empty()} on.click={game.restart()}>
       <Icon name={icons.rotate_ccw}/>"Restart"
     </button>
     <button on.click={game.ask_for_hint()}><Icon name={icons.lightbulb}/>"Hint"</button>
   </div>
-}
-
-// The sways so far, and an empty place for each that's left before par.
-view Steps() {
-  <ol class="steps" aria-label="Your routine">
-    for beat, sway in game.rehearsal.sways key beat {
-      <li
-        class="made"
-        class.performing={motion.performed_beat == beat}
-        class.over-par={beat >= game.puzzle.par}
-        aria-label={sway.label}
-      >
-        {sway.arrow}
-      </li>
-    }
-    for beat in game.sway_count..game.puzzle.par { <li aria-hidden="true">"{beat + 1}"</li> }
-  </ol>
 }

@@ -12,3 +12,40 @@ pub fn score(tab: BrowserTab) -> Text {
   figures = tab.texts(css(".score dd"))
   "{figures[0]} sways, par {figures[1]}, {figures[2]} tangles"
 }
+
+table key_for(letter: u8) -> Str {
+  'B'  => "up"
+  'R'  => "right"
+  'F'  => "down"
+  'L'  => "left"
+  else => panic("that isn't a sway")
+}
+
+// Makes sways such as "BLF" with the arrow keys.
+pub fn sway(tab: BrowserTab, letters: Str) {
+  for letter in letters.bytes { tab.press(key_for(letter)) }
+}
+
+// The button for the plan's sway of this number, where 0 is Start.
+pub fn place(number: Int) -> Text { css(".steps li:nth-child({number + 1}) button") }
+
+// The row's sways, with a bar between those that look made and those that look ahead, as in "BL|F".
+pub fn plan(tab: BrowserTab) -> Text {
+  arrows = "{tab.texts(css(".made")).join("")}|{tab.texts(css(".ahead")).join("")}"
+  arrows.replace("↑", "B").replace("→", "R").replace("↓", "F").replace("←", "L")
+}
+
+// What's under each sway in the row: its tangles, "x" if it's marked, or "-" if it's dimmed.
+pub fn tangles(tab: BrowserTab) -> Text {
+  var marks = List<Text>()
+  for i in 0..tab.count(css(".step")) {
+    step = ".steps li:nth-child({i + 2})"
+    marks.push(
+      tab.texts(css("{step} .tangles")).join("")
+        + "x".repeat(tab.count(css("{step} .blocked svg")))
+        + "-".repeat(tab.count(css("{step} .dimmed")))
+    )
+  }
+
+  marks.join(" ")
+}

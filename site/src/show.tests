@@ -81,7 +81,7 @@ test "the canvas shows each pose as its sway comes up, without those that were u
   tab.set_frame_rate(25)
   poses = ["S>6 Lv5 M<7", "S^6 L<4 M>7", "S<6 L^5 M<6", "Sv6 L>6 M>6", "S>7 Lv6 M<6"]
   for beat, pose in poses {
-    expect becomes_true(3s, () => tab.count(css(".performing:nth-child({beat + 1})")) == 1)
+    expect becomes_true(3s, () => tab.count(css("li:nth-child({beat + 2}) .performing")) == 1)
     expect has_beads_at(tab, pose)
   }
 

@@ -1,6 +1,8 @@
 // What the page says about the hoops.
 import ./rainbow
 import ./rules/hints { Hint }
+import ./rules/hoop { Direction }
+import ./rules/outlook { Prospect }
 import ./rules/pose { Mishap, Pose }
 
 pub const dead_end = "She's in a knot, and no sway is safe. Undo, and try another way."
@@ -40,6 +42,17 @@ pub fn praise(sway_count: Int, par: Int) -> Text {
   }
 
   "A rainbow in {sways(sway_count)}! {challenge}"
+}
+
+// All that the row shows of one sway, for someone who can't see it.
+pub fn step(number: Int, sway: Direction, is_made: Bool, prospect: Prospect) -> Text {
+  result = match prospect {
+    :leaves(tangles) => "leaves {tangles.with_noun("tangle", "tangles")}"
+    :refused(_) => "would be refused"
+    :out_of_reach => "out of reach"
+  }
+
+  "Sway {number}: {sway.name}, {if is_made { "made" } else { "ahead" }}, {result}"
 }
 
 // All that the picture shows, for someone who can't see it. These heights count from 1.

@@ -1,0 +1,57 @@
+// The plan, as a row of places that the marker can be moved to.
+import icons { Icon }
+import ./game
+import ./motion
+import ./rules/hoop { Direction }
+import ./rules/outlook { Prospect }
+import ./words
+
+// After the plan's sways comes an empty place for each that's left before par.
+pub view Steps() {
+  <ol class="steps" aria-label="Your routine">
+    <li>
+      <button
+        class="plain start"
+        aria-current={if game.sway_count == 0 { "step" }}
+        on.click={game.pick(0)}
+      >
+        "Start"
+      </button>
+    </li>
+    for beat, sway in game.plan key beat {
+      <li><Step beat={beat} sway={sway} prospect={game.prospects[beat]}/></li>
+    }
+    for beat in game.plan.size..game.puzzle.par {
+      <li class="vacant" aria-hidden="true">"{beat + 1}"</li>
+    }
+  </ol>
+}
+
+view Step(beat: Size, sway: Direction, prospect: Prospect) {
+  is_made = beat < game.sway_count
+
+  <button
+    class="plain step"
+    class.blocked={prospect is :refused(_)}
+    class.dimmed={prospect is :out_of_reach}
+    aria-label={words.step(beat + 1, sway, is_made, prospect)}
+    aria-current={if game.sway_count == beat + 1 { "step" }}
+    aria-disabled={prospect is :out_of_reach}
+    on.click={game.pick(beat + 1)}
+  >
+    <span
+      class={if is_made { "made" } else { "ahead" }}
+      class.performing={is_made and motion.performed_beat == beat}
+      class.over-par={is_made and beat >= game.puzzle.par}
+    >
+      {sway.arrow}
+    </span>
+    <span class="tangles">
+      match prospect {
+        :leaves(tangles) => "{tangles}"
+        :refused(_) => <Icon name={icons.ban}/>
+        :out_of_reach => ""
+      }
+    </span>
+  </button>
+}
