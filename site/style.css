@@ -65,6 +65,31 @@ dialog h2 { font: 700 1.4rem var(--font-heading); }
 
 .cue { min-height: 3rem; font-size: 1.05rem; font-weight: 700; }
 
+/* The four sways make a cross, and there's a button in each of its corners. The verdict has the same
+   shape, so the row of sways stays where it is when a show begins or ends. */
+.corners {
+  display: grid;
+  grid-template: repeat(4, 2.6rem) / repeat(3, minmax(0, 1fr));
+  gap: 0.4rem;
+}
+
+.corners > :is(a, button) {
+  z-index: 1;
+  height: auto;
+  min-height: 0;
+  padding: 0 0.25rem;
+  font-size: 0.875rem;
+  line-height: 1;
+  white-space: normal;
+  text-align: center;
+  touch-action: manipulation;
+}
+
+.corners > .top { grid-row: 1; }
+.corners > .bottom { grid-row: 4; }
+.corners > .left { grid-column: 1; }
+.corners > .right { grid-column: 3; }
+
 .eyebrow {
   margin: 0;
   color: var(--primary);
@@ -75,7 +100,8 @@ dialog h2 { font: 700 1.4rem var(--font-heading); }
 
 @media (max-width: 52rem), (max-height: 36rem) {
   .circus > header { height: 2.75rem; padding: 0 0.25rem 0 0.75rem; gap: 0; }
-  .panel { gap: 0.5rem; padding: 0.6rem 0.75rem; }
+  .panel { gap: 0.4rem; padding: 0.4rem 0.75rem; }
+  .corners { grid-template-rows: repeat(4, 1.85rem); }
   .panel h2 { font-size: 1.05rem; }
 }
 

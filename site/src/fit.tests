@@ -1,6 +1,6 @@
 // Whether the page fits its window.
 import test_tabs { BrowserTab, css, wait }
-import ./playing { open }
+import ./playing { open, place, plan, sway }
 
 with test_tabs
 
@@ -99,5 +99,52 @@ test "the whole stage is in view whenever an act or a show begins, however far d
   ] {
     tab.click(control)
     expect is_stage_in_view(tab, height)
+  }
+}
+
+// Act 1 has the longest tip, act 9 the longest title, and the encore the longest label.
+test "a phone shows the stage, the sways, Undo, Redo, Hint and a plan of eight without scrolling" {
+  set_time_limit(120s)
+  (puzzle, sways) = each(
+    ("act=1", "BBBBBBBB"),
+    ("act=9", "BBBBBBBB"),
+    ("act=12", "BFRBLFRL"),
+    ("encore=65535", "BLRBBBBB"),
+  )
+  tab = open("/?{puzzle}")
+  tab.resize(375, 667)
+  sway(tab, sways)
+  tab.press("z")
+  expect tab.count(css(".step")) == 8
+  expect tab.bounding_box(css("h1")).y >= 0.0 and tab.bounding_box(css("#ring")).height >= 320.0
+  for target in [css("#ring, .sway, .steps button"), "Undo", "Redo", "Hint"] {
+    for box in tab.bounding_boxes(target) {
+      expect box.x >= 0.0 and box.x + box.width <= 375.0 and box.y + box.height <= 667.0
+    }
+  }
+}
+
+test "no two of the controls overlap" {
+  tab = open("/?act=10")
+  tab.resize(each(320, 1280), 800)
+  boxes = tab.bounding_boxes(css(".panel button"))
+  for i, box in boxes { expect not boxes[..i].any(other => other.overlaps(box)) }
+}
+
+test "a double click that reaches a rainbow by Redo or by picking doesn't skip the show" {
+  set_time_limit(120s)
+  (width, height) = each((375, 667), (1280, 800))
+  tab = open("/?act=2")
+  tab.resize(width, height)
+  sway(tab, "RL")
+  for target in ["Redo", place(2)] {
+    tab.press("z")
+    tab.hover(target)
+    for _ in 0..2 {
+      tab.pointer_down()
+      tab.pointer_up()
+    }
+
+    expect tab.address() == "/?act=2" and plan(tab) == "RL|"
   }
 }

@@ -1,7 +1,8 @@
 .pad {
   display: grid;
-  grid-template: repeat(4, 2.6rem) / repeat(3, minmax(0, 1fr));
-  gap: 0.4rem;
+  grid-area: 1 / 1 / -1 / -1;
+  grid-template: repeat(4, minmax(0, 1fr)) / repeat(3, minmax(0, 1fr));
+  gap: inherit;
 }
 
 .toward-back { grid-area: 1 / 2 / span 2; }
@@ -61,7 +62,6 @@
 }
 
 @media (max-width: 52rem), (max-height: 36rem) {
-  .pad { grid-template-rows: repeat(4, 1.85rem); }
   .sway { padding: 0.15rem 0.25rem; }
   .arrow { width: 1.3rem; height: 1.3rem; }
 }

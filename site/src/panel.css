@@ -22,8 +22,7 @@
 dt { color: var(--muted-foreground); font-size: 0.8rem; }
 dd { margin: 0; font: 700 1.6rem/1.2 var(--font-heading); }
 
-.tools { display: flex; flex-wrap: wrap; gap: 0.4rem; }
-.tools button { flex: 1; padding-inline: 0.4rem; touch-action: manipulation; }
+footer { display: flex; flex-wrap: wrap; justify-content: center; gap: 0.4rem; }
 
 /* On a phone, the score shares the title's row, and the sways come as near the stage as they can. */
 @media (max-width: 52rem), (max-height: 36rem) {

@@ -16,13 +16,9 @@ pub view Panel() {
       if game.is_solved { {words.praise(game.sway_count, game.puzzle.par)} } else { {game.remark} }
     </p>
     <Score/>
-    if game.is_solved {
-      <Verdict/>
-    } else {
-      <Pad/>
-      <Tools/>
-    }
+    if game.is_solved { <Verdict/> } else { <Controls/> }
     <Steps/>
+    <Footer/>
   </section>
 }
 
@@ -38,20 +34,30 @@ view Score() {
   </dl>
 }
 
-view Tools() {
-  <div class="tools">
-    <button disabled={game.sway_count == 0} on.click={game.undo()}>
+view Controls() {
+  <div class="corners">
+    <Pad/>
+    <button class="bottom left" disabled={game.sway_count == 0} on.click={game.undo()}>
       <Icon name={icons.undo_2}/>"Undo"
     </button>
-    <button disabled={not game.has_sways_ahead} on.click={game.redo()}>
+    <button class="bottom right" disabled={not game.has_sways_ahead} on.click={game.redo()}>
       <Icon name={icons.redo_2}/>"Redo"
     </button>
-    <button disabled={not game.has_sways_ahead} on.click={game.cut()}>
+    <button class="top left" disabled={not game.has_sways_ahead} on.click={game.cut()}>
       <Icon name={icons.scissors}/>"Cut"
     </button>
-    <button disabled={game.plan.is_empty()} on.click={game.restart()}>
-      <Icon name={icons.rotate_ccw}/>"Restart"
+    <button class="top right" on.click={game.ask_for_hint()}>
+      <Icon name={icons.lightbulb}/>"Hint"
     </button>
-    <button on.click={game.ask_for_hint()}><Icon name={icons.lightbulb}/>"Hint"</button>
   </div>
+}
+
+view Footer() {
+  <footer>
+    if not game.is_solved {
+      <button disabled={game.plan.is_empty()} on.click={game.restart()}>
+        <Icon name={icons.rotate_ccw}/>"Restart"
+      </button>
+    }
+  </footer>
 }

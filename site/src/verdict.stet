@@ -1,5 +1,4 @@
 // What takes the place of the controls once the hoops are sorted.
-import icons { Icon }
 import ./address
 import ./band
 import ./game
@@ -22,10 +21,13 @@ pub view Verdict() {
 
   next = game.puzzle.billing.next()
 
-  <div class="verdict">
+  <div class="corners">
     <div class="award"><StarRow stars={game.stars}/></div>
-    <a class="button primary cue" autofocus href={address.of(next)}>"On to {next.label()}"</a>
-    <button on.click={watch_again()}><Icon name={icons.play}/>"Watch again"</button>
-    <button on.click={game.restart()}><Icon name={icons.rotate_ccw}/>"Try again"</button>
+    <a class="button primary cue bottom left" autofocus href={address.of(next)}>
+      "On to {next.label()}"
+    </a>
+    // This takes Redo's place, where one click too many has to be harmless.
+    <button class="bottom right" on.click={watch_again()}>"Watch again"</button>
+    <button class="top left" on.click={game.restart()}>"Try again"</button>
   </div>
 }
