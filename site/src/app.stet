@@ -1,9 +1,11 @@
 // A circus puzzle, in which a few sways sort a performer's hoops into a rainbow.
 import site
+import widgets/toasts
 import widgets/tooltips
 import ./address
 import ./band { BrowserSpeaker, Speaker }
 import ./game
+import ./keeping
 import ./keys
 import ./masthead { Masthead }
 import ./panel { Panel }
@@ -14,7 +16,7 @@ import ./welcome { Welcome }
 with Speaker = BrowserSpeaker {}
 
 // No other handler may save anything, so none can go round the proofs about `Progress.record`.
-claim never uses Storage.set except [game.save_stars, band.toggle]
+claim never uses Storage.set except [game.save_stars, keeping.save_plan, band.toggle]
 
 const config = site.Config { base: "./" }
 
@@ -38,5 +40,6 @@ view Page() {
       if @billing is none { <Welcome/> } else { <Panel/> }
     </main>
     <tooltips.Tooltips/>
+    <toasts.ToastList/>
   </div>
 }

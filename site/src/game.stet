@@ -1,6 +1,7 @@
 // The state of the act that's being played.
 import storage
 import ./band
+import ./keeping
 import ./motion
 import ./music
 import ./rules/acts { Billing, Puzzle }
@@ -46,7 +47,7 @@ pub live remark = match @reply {
 }
 
 pub fn begin(billing: Billing) {
-  @attempt = Attempt(Puzzle(billing))
+  @attempt = keeping.load_plan(Puzzle(billing))
   @opening_number = none
   set_stage()
 }
@@ -100,7 +101,7 @@ pub fn redo() { pick(@attempt.marker() + 1) }
 pub fn cut() {
   if not @has_sways_ahead { return }
   @attempt.cut()
-  @reply = none
+  keep_plan()
 }
 
 pub fn restart() {
@@ -123,8 +124,13 @@ fn move_on() {
 }
 
 fn follow_plan() {
-  @reply = none
   motion.follow(@rehearsal)
+  keep_plan()
+}
+
+fn keep_plan() {
+  @reply = none
+  keeping.save_plan(@attempt)
 }
 
 fn finish() {

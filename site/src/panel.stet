@@ -16,7 +16,7 @@ pub view Panel() {
       if game.is_solved { {words.praise(game.sway_count, game.puzzle.par)} } else { {game.remark} }
     </p>
     <Score/>
-    if game.is_solved { <Verdict/> } else { <Controls/> }
+    if game.is_solved { <Verdict key={game.puzzle.billing}/> } else { <Controls/> }
     <Steps/>
     <Footer/>
   </section>

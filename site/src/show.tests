@@ -130,7 +130,7 @@ test "Enter goes on to the next act, and the browser's Back returns" with test_t
   expect tab.address() == "/?act=2"
   expect_beads(tab, "S>6 Lv5 M<7")
   tab.back()
-  expect score(tab) == "0 sways, par 1, 1 tangles"
+  expect score(tab) == "1 sways, par 1, 0 tangles"
 }
 
 test "the finale flies the rainbow, which is still for someone who wants less motion"

@@ -52,6 +52,8 @@ test "a rainbow that's only ahead earns nothing until it's reached" {
   tab.click(place(1))
   sway(tab, "L")
   expect tangles(tab) == "12 9 8 5 0"
+  tab.reload()
+  expect plan(tab) == "BL|FRB" and tangles(tab) == "12 9 8 5 0"
   expect tab.stored(:local, "progress") is none
   tab.click(place(5))
   expect tab.stored(:local, "progress") == `{"best":{"act-10":3}}`

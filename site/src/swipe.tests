@@ -53,8 +53,8 @@ test "a drag that began off the stage makes no sway" {
 
 test "a drag doesn't carry over to another puzzle" {
   tab = open("/?act=1")
-  tab.press("left")
-  tab.click("On to Act 2")
+  tab.click("Acts")
+  tab.click(css(".ticket", showing: "Round and Round"))
   tab.finger_down(css("#ring"), 300.0, 300.0)
   tab.finger_move(css("#ring"), 400.0, 300.0)
   tab.back()

@@ -17,11 +17,11 @@ pub type Attempt {
   // The hoops are where the made sways lead from the puzzle's start, with none refused.
   claim outcome(@puzzle.start, @routine.sways) == some(@routine.pose())
 
-pub fn Attempt.new(take puzzle: Puzzle) -> Attempt {
-  claim result.puzzle == puzzle and result.routine.sways.is_empty() and result.plan.is_empty()
+pub fn Attempt.new(take puzzle: Puzzle, take plan: List<Direction> = []) -> Attempt {
+  claim result.puzzle == puzzle and result.routine.sways.is_empty() and result.plan == plan
 
   routine = Routine(puzzle.start)
-  Attempt { puzzle, plan: [], routine }
+  Attempt { puzzle, plan, routine }
 }
 
 // How many of the plan's sways are made.

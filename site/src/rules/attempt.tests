@@ -1,3 +1,4 @@
+import ./draft
 import ./outlook { Prospect }
 import ./pose { Pose }
 
@@ -39,7 +40,7 @@ fn Model.prospect(self, place: Int) -> Prospect {
 // The first two acts are often solved by chance, and the other two refuse many sways.
 const puzzles: List<Puzzle> = [Puzzle(:act(1)), Puzzle(:act(2)), Puzzle(:act(3)), Puzzle(:act(10))]
 
-test "however a plan is edited, it agrees with a plain model" (edits: Edits) {
+test "however a plan is edited, it agrees with a plain model, and can be saved" (edits: Edits) {
   set_time_limit(120s)
   for puzzle in puzzles {
     var attempt = Attempt(puzzle), model = Model { start: puzzle.start }
@@ -65,5 +66,7 @@ test "however a plan is edited, it agrees with a plain model" (edits: Edits) {
       expect model.pose_after(model.marker) == attempt.routine.pose()
       expect outlook.prospects(attempt) == List.filled_by(model.plan.size, i => model.prospect(i))
     }
+
+    expect draft.resume(puzzle, draft.of(attempt)) == attempt
   }
 }

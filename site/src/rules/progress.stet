@@ -25,7 +25,7 @@ pub fn Progress.new() -> Progress {
 }
 
 // These keys are saved, so they mustn't change.
-fn key_of(billing: Billing) -> Text {
+pub fn key_of(billing: Billing) -> Text {
   match billing {
     :act(number) => "act-{number}"
     :encore(number) => "encore-{number}"

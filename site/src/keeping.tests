@@ -1,0 +1,105 @@
+// What the browser keeps of a routine.
+import test_tabs { becomes_true, css }
+import ./looking { expect_beads }
+import ./playing { open, plan, score, sway, tangles }
+
+with test_tabs
+
+// This is the ticket's case 5.
+test "two tabs keep each other's plans and markers, through reloads and a restart" {
+  (first, second) = (open("/?act=10"), open("/?act=2"))
+  sway(first, "BLF")
+  sway(second, "R")
+  first.press("z")
+  for tab in [first, second] { tab.reload() }
+
+  expect plan(first) == "BL|F" and score(first) == "2 sways, par 5, 9 tangles"
+  expect plan(second) == "R|" and score(second) == "1 sways, par 2, 1 tangles"
+  first.click("Restart")
+  for tab in [first, second] { tab.reload() }
+
+  expect plan(first) == "|" and plan(second) == "R|"
+}
+
+test "a plan is still there after a visit to another puzzle, and so is a cut" {
+  tab = open("/?act=2")
+  sway(tab, "RB")
+  for key in ["z", "x"] { tab.press(key) }
+
+  tab.click("Acts")
+  tab.click(css(".ticket", showing: "Trading Places"))
+  expect plan(tab) == "|"
+  tab.back()
+  expect plan(tab) == "R|"
+  expect_beads(tab, "S^7 L<5 M>6")
+}
+
+// Players have this text in their browsers, so it has to keep its meaning.
+test "a plan is saved with the sways that are refused or out of reach" {
+  tab = open("/?act=10")
+  sway(tab, "BLFR")
+  tab.click("Start")
+  sway(tab, "R")
+  expect tab.stored(:local, "plan/act-10") == `{"sways":"RLFR","marker":1}`
+  tab.reload()
+  expect plan(tab) == "R|LFR" and tangles(tab) == "16 13 x -"
+}
+
+test "a plan that was left at a rainbow is performed again, and opening it saves nothing" {
+  tab = open("/?act=1")
+  tab.store(:local, "plan/act-1", `{"sways":"LB","marker":1}`)
+  tab.reload()
+  expect becomes_true(5s, () => tab.texts(css(".performing")) == ["←"])
+  expect tab.stored_keys(:local) == ["plan/act-1"]
+}
+
+test "a damaged plan is ignored, and costs no stars and no other plan" {
+  set_time_limit(120s)
+  tab = open("/?act=1")
+  sway(tab, "L")
+  tab.visit("/?act=10")
+  for damaged in [
+    "",
+    `{"sways":"BL","mar`,
+    `{"sways":"BL"}`,
+    `{"sways":"BX","marker":1}`,
+    `{"sways":"BL","marker":3}`,
+    `{"sways":"BL","marker":-1}`,
+    `{"sways":"RLF","marker":3}`,
+    `{"sways":"BLFRBB","marker":6}`,
+  ] {
+    tab.store(:local, "plan/act-10", damaged)
+    tab.reload()
+    expect plan(tab) == "|" and score(tab) == "0 sways, par 5, 16 tangles"
+  }
+
+  sway(tab, "B")
+  tab.reload()
+  expect plan(tab) == "B|"
+  tab.visit("/?act=1")
+  expect plan(tab) == "L|" and tab.stored(:local, "progress") == `{"best":{"act-1":3}}`
+}
+
+test "of two tabs on one puzzle, each goes on with its own plan, and the last change is kept" {
+  (first, second) = (open("/?act=2"), open("/?act=2"))
+  sway(first, "B")
+  sway(second, "R")
+  sway(first, "B")
+  expect plan(first) == "BB|" and plan(second) == "R|"
+  second.reload()
+  expect plan(second) == "BB|"
+}
+
+test "a plan that can't be saved is reported once, outlasts a visit, and is saved at its next change" {
+  tab = open("/?act=2")
+  tab.set_storage_full(true)
+  sway(tab, "BB")
+  expect tab.count(css(".toast")) == 1 and tab.has_text(css(".toast"), "wouldn't keep your plan")
+  tab.click("Acts")
+  tab.click(css(".ticket", showing: "Trading Places"))
+  tab.back()
+  tab.set_storage_full(false)
+  tab.press("z")
+  tab.reload()
+  expect plan(tab) == "B|B"
+}
