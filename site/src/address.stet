@@ -15,4 +15,10 @@ pub fn billing() -> Billing? {
   :encore(try u16.of(try number_after("encore")))
 }
 
+// The letters of the show that the page's address asks for, which may be any text at all.
+pub fn show() -> Text? { router.query("show") }
+
+// Whether the page's address is meant to lead to a puzzle, though it may name none.
+pub fn seeks_puzzle() -> Bool { ["act", "encore", "show"].any(name => router.query(name) is not none) }
+
 fn number_after(name: Str) -> Int? { router.query(name)?.to_int() }

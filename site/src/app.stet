@@ -21,13 +21,14 @@ claim never uses Storage.set except [game.save_stars, keeping.save_plan, band.to
 const config = site.Config { base: "./" }
 
 live billing = address.billing()
+live show = address.show()
 
 task follow_address {
-  restart on @billing
+  restart on @billing, @show
 
   swipe.cancel()
   match @billing {
-    some(named) => game.begin(named)
+    some(named) => game.begin(named, @show)
     none => game.perform_opening_number()
   }
 }

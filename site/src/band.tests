@@ -48,3 +48,9 @@ test "the show plays the tune of the sways that were made" with test_tabs, Speak
   // Each beat has a chord of three notes, and the four beats of the count-in come first.
   expect Speaker.pitches[20..30] == [0, 4, 7, -12, 16, 0, 4, 7, -17, 14]
 }
+
+test "a link's show has its tune too" with test_tabs, Speaker = Listener {} {
+  _ = open("/?act=2&show=RL")
+  wait(7s)
+  expect Speaker.pitches[16..26] == [0, 4, 7, -12, 16, 0, 4, 7, -17, 14]
+}

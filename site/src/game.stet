@@ -12,14 +12,16 @@ import ./rules/outlook
 import ./rules/pose { Mishap }
 import ./rules/progress { Progress, stars_for }
 import ./rules/routine { Routine }
+import ./rules/solution
 import ./words
 
-pub type Reply = refusal(Mishap) | hint(Hint)
+pub type Reply = refusal(Mishap) | hint(Hint) | no_show
 
 var attempt = Attempt(Puzzle(:act(1)))
 
-// While a visitor is being welcomed, she performs this in place of the player's routine.
-var opening_number: Routine? = none
+// The opening number, or a link's show. She performs it in place of the player's routine, which
+// can't be changed meanwhile.
+var watched: Routine? = none
 
 // The answer to the player's last step, which is shown in place of the act's tip.
 pub var reply: Reply? = none
@@ -34,7 +36,8 @@ pub live puzzle = @attempt.puzzle
 pub live plan = @attempt.plan
 pub live prospects = outlook.prospects(@attempt)
 pub live has_sways_ahead = @attempt.marker() < @plan.size
-pub live rehearsal = @opening_number else @attempt.routine
+pub live is_watching = @watched is not none
+pub live rehearsal = @watched else @attempt.routine
 pub live pose = @rehearsal.pose()
 pub live sway_count = @rehearsal.sways.size
 pub live is_solved = @pose.is_rainbow()
@@ -43,17 +46,22 @@ pub live stars = stars_for(@sway_count, @puzzle.par)
 pub live remark = match @reply {
   some(:refusal(mishap)) => words.refusal(mishap, @pose)
   some(:hint(hint)) => words.advice(hint)
+  some(:no_show) => words.no_show
+  none if @is_watching => words.announcement(@sway_count, @puzzle.par)
+  none if @is_solved => words.praise(@sway_count, @puzzle.par)
   none => if @pose.choices() == 0 { words.dead_end } else { @puzzle.tip }
 }
 
-pub fn begin(billing: Billing) {
+// Opens a puzzle to be played, unless `show` has the letters of a solution to watch.
+pub fn begin(billing: Billing, show: Str?) {
   @attempt = keeping.load_plan(Puzzle(billing))
-  @opening_number = none
+  @watched = if show is some(letters) { solution.parse(@puzzle, letters) } else { none }
   set_stage()
+  if show is not none and not @is_watching { @reply = :no_show }
 }
 
 pub fn perform_opening_number() {
-  @opening_number = acts.opening_number()
+  @watched = acts.opening_number()
   set_stage()
   motion.replay()
 }
@@ -69,7 +77,7 @@ pub fn aim_at(direction: Direction?) {
 }
 
 pub fn sway(direction: Direction) {
-  if @is_solved { return }
+  if @is_watching or @is_solved { return }
   if @attempt.sway(direction) {
     move_on()
   } else if @pose.mishap(direction) is some(mishap) {
@@ -81,7 +89,7 @@ pub fn sway(direction: Direction) {
 // Moves the marker to the plan's sway of this number, where 0 is Start.
 pub fn pick(number: Size) {
   from = @attempt.marker()
-  if number == from { return }
+  if @is_watching or number == from { return }
   if @attempt.move_to(number) {
     if number > from { move_on() } else { follow_plan() }
   } else if @prospects.get(number - 1) is some(:refused(mishap)) {
@@ -99,17 +107,21 @@ pub fn undo() {
 pub fn redo() { pick(@attempt.marker() + 1) }
 
 pub fn cut() {
-  if not @has_sways_ahead { return }
+  if @is_watching or not @has_sways_ahead { return }
   @attempt.cut()
   keep_plan()
 }
 
 pub fn restart() {
+  if @is_watching { return }
   @attempt = Attempt(@puzzle)
   follow_plan()
 }
 
-pub fn ask_for_hint() { @reply = hint_for(@attempt).map(hint => Reply.hint(hint)) }
+pub fn ask_for_hint() {
+  if @is_watching { return }
+  @reply = hint_for(@attempt).map(hint => Reply.hint(hint))
+}
 
 fn refuse(mishap: Mishap) {
   @reply = :refusal(mishap)

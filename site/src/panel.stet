@@ -1,24 +1,35 @@
 // Everything beside the stage: the act's name, the score and the controls.
 import icons { Icon }
+import ./band
 import ./game
+import ./motion
+import ./music
 import ./pad { Pad }
-import ./steps { Steps }
-import ./verdict { Verdict }
-import ./words
+import ./steps { ShowSteps, Steps }
+import ./verdict { Seat, Verdict }
 
 pub view Panel() {
+  task accompany {
+    restart on motion.performed_beat
+
+    if motion.performed_beat is some(beat) { band.play(music.for_show(game.rehearsal, beat)) }
+  }
+
   <section class="panel" aria-label="Controls">
     <hgroup>
       <p class="eyebrow">{game.puzzle.billing.label()}</p>
       <h2>{game.puzzle.title}</h2>
     </hgroup>
-    <p class="remark" class.is-reply={game.reply is not none} role="status">
-      if game.is_solved { {words.praise(game.sway_count, game.puzzle.par)} } else { {game.remark} }
-    </p>
+    <p class="remark" class.is-reply={game.reply is not none} role="status">{game.remark}</p>
     <Score/>
-    if game.is_solved { <Verdict key={game.puzzle.billing}/> } else { <Controls/> }
-    <Steps/>
-    <Footer/>
+    if game.is_watching {
+      <ShowSteps/>
+      <Seat/>
+    } else {
+      if game.is_solved { <Verdict key={game.puzzle.billing}/> } else { <Controls/> }
+      <Steps/>
+      <Footer/>
+    }
   </section>
 }
 

@@ -49,3 +49,8 @@ pub fn tangles(tab: BrowserTab) -> Text {
 
   marks.join(" ")
 }
+
+// Every key in the browser's storage, with its text.
+pub fn everything_saved(tab: BrowserTab) -> List<(Text, Text?)> {
+  tab.stored_keys(:local).map(key => (copy key, tab.stored(:local, key)))
+}

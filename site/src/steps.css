@@ -10,6 +10,7 @@
   list-style: none;
 }
 
+.show { gap: 0.3rem; }
 li { margin: 0; }
 
 button {

@@ -27,6 +27,17 @@ pub view Steps() {
   </ol>
 }
 
+// The sways of a show that's being watched, which can't be picked.
+pub view ShowSteps() {
+  <ol class="steps show" aria-label="The show">
+    for beat, sway in game.rehearsal.sways key beat {
+      <li class="made" class.performing={motion.performed_beat == beat} aria-label={sway.label}>
+        {sway.arrow}
+      </li>
+    }
+  </ol>
+}
+
 view Step(beat: Size, sway: Direction, prospect: Prospect) {
   is_made = beat < game.sway_count
 

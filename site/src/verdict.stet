@@ -1,9 +1,7 @@
 // What takes the place of the controls once the hoops are sorted.
 import ./address
-import ./band
 import ./game
 import ./motion
-import ./music
 import ./stage
 import ./stars { StarRow }
 
@@ -13,12 +11,6 @@ fn watch_again() {
 }
 
 pub view Verdict() {
-  task accompany {
-    restart on motion.performed_beat
-
-    if motion.performed_beat is some(beat) { band.play(music.for_show(game.rehearsal, beat)) }
-  }
-
   next = game.puzzle.billing.next()
 
   <div class="corners">
@@ -29,5 +21,13 @@ pub view Verdict() {
     // This takes Redo's place, where one click too many has to be harmless.
     <button class="bottom right" on.click={watch_again()}>"Watch again"</button>
     <button class="top left" on.click={game.restart()}>"Try again"</button>
+  </div>
+}
+
+// All that's offered to someone who's only watching.
+pub view Seat() {
+  <div class="stack">
+    <a class="button primary cue" autofocus href={address.of(game.puzzle.billing)}>"Try it yourself"</a>
+    <button on.click={watch_again()}>"Watch again"</button>
   </div>
 }

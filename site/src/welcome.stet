@@ -7,6 +7,11 @@ pub view Welcome() {
   next = game.progress.first_unsolved(:act(1))
 
   <section class="panel" aria-label="Welcome">
+    if address.seeks_puzzle() {
+      <p class="alert warning" role="alert">
+        "There's no such puzzle. Check the address, or start here."
+      </p>
+    }
     <hgroup>
       <p class="eyebrow">"Roll up, roll up!"</p>
       <h2>"One sway moves every hoop"</h2>

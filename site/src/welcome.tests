@@ -44,11 +44,24 @@ test "going back to the opening number earns nothing for the act that was left" 
   expect tab.stored(:local, "progress") is none
 }
 
-test "an address that names no puzzle gets the welcome" {
+test "an address that names no puzzle gets the welcome, which says so" {
+  set_time_limit(120s)
   tab = open(
-    each("/?act=0", "/?act=13", "/?act=two", "/?encore=-1", "/?encore=99999999999999999999")
+    each(
+      "/?act=0",
+      "/?act=13",
+      "/?act=two",
+      "/?encore=-1",
+      "/?encore=99999999999999999999",
+      "/?encore=65536&show=L",
+      "/?show=L",
+    )
   )
-  expect tab.is_visible("Step into the ring")
+  expect tab.is_visible("Step into the ring") and tab.has_text(role(:alert), "no such puzzle")
+}
+
+test "an address that asks for no puzzle gets no complaint" {
+  expect open(each("/", "/?from=a-friend")).count(role(:alert)) == 0
 }
 
 test "saved stars that can't be read count as none" {

@@ -6,6 +6,7 @@ import ./rules/outlook { Prospect }
 import ./rules/pose { Mishap, Pose }
 
 pub const dead_end = "She's in a knot, and no sway is safe. Undo, and try another way."
+pub const no_show = "That show can't be performed, but here's the puzzle to try for yourself."
 
 fn name_of(place: Int, pose: Pose) -> Text {
   "{rainbow.hue(place, pose.hoops.size).name} {place + 1}"
@@ -32,6 +33,10 @@ pub fn advice(hint: Hint) -> Text {
     :sway(direction, to_go) => "Sway {direction.name}. The rainbow is {sways(to_go)} away."
     :undo(count) => "Undo {sways(count)}, and you'll be back on course for par."
   }
+}
+
+pub fn announcement(sway_count: Int, par: Int) -> Text {
+  "You're watching a show of {sways(sway_count)}. Par is {par}."
 }
 
 pub fn praise(sway_count: Int, par: Int) -> Text {
