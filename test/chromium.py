@@ -15,6 +15,10 @@ CHROMIUM = os.environ.get("CHROME") or os.environ.get("CHROME_PATH") or shutil.w
 
 
 class Site(http.server.SimpleHTTPRequestHandler):
+    def translate_path(self, path):
+        # The site has to work in any folder, so it's served in one as well as at the top.
+        return super().translate_path(path.removeprefix("/circus"))
+
     def log_message(self, *_):
         pass
 
@@ -72,8 +76,16 @@ class Tab:
         self.send("Emulation.setEmulatedMedia",
                   features=[{"name": "prefers-reduced-motion", "value": "reduce"}])
         self.send("Page.navigate", url=f"http://127.0.0.1:{SERVER.server_port}{address}")
-        while not self.evaluate("document.querySelector('.pad') !== null"):
+        while not self.evaluate("document.querySelector('.steps') !== null"):
             pass
+        self.wait_for_paint()
+
+    def click(self, label):
+        x, y = self.evaluate(f"""[...document.querySelectorAll('a, button')]
+            .filter(it => (it.ariaLabel ?? it.textContent) === {json.dumps(label)})
+            .map(it => it.getBoundingClientRect()).map(box => [box.x + 9, box.y + 9])[0]""")
+        for step in ["mousePressed", "mouseReleased"]:
+            self.send("Input.dispatchMouseEvent", type=step, x=x, y=y, button="left", clickCount=1)
         self.wait_for_paint()
 
 
@@ -104,6 +116,20 @@ class BuiltSite(unittest.TestCase):
                 self.tab.send("Input.dispatchMouseEvent", type=step, x=x, y=300, button=button)
             self.tab.wait_for_paint()
             self.assertEqual(self.tab.evaluate("document.querySelectorAll('.made').length"), sways)
+
+    def test_a_link_that_cannot_be_copied_is_shown_but_only_beside_its_own_show(self):
+        self.tab.visit("/circus/?act=1")
+        self.tab.evaluate("""localStorage['plan/act-2'] = '{"sways":"RL","marker":2}';
+            navigator.clipboard.writeText = () => Promise.reject(new DOMException('', 'NotAllowedError'));
+            document.execCommand = () => false""")
+        self.tab.click("Sway left")
+        self.tab.click("Copy link")
+        self.assertEqual(self.tab.evaluate("getSelection().toString()"),
+                         f"http://127.0.0.1:{SERVER.server_port}/circus/?act=1&show=L")
+        self.assertNotIn("Link copied", self.tab.evaluate("document.body.innerText"))
+        self.tab.click("On to Act 2")
+        self.assertIn("A rainbow in 2 sways", self.tab.evaluate("document.body.innerText"))
+        self.assertIsNone(self.tab.evaluate("document.querySelector('input')"))
 
 
 if __name__ == "__main__":

@@ -1,6 +1,9 @@
 // Each puzzle has an address, so that it can be shared, and the browser's Back button works.
+import browser
 import router
 import ./rules/acts { ActNumber, Billing }
+import ./rules/hoop { Direction }
+import ./rules/letters
 
 pub fn of(billing: Billing) -> Href {
   match billing {
@@ -8,6 +11,16 @@ pub fn of(billing: Billing) -> Href {
     :encore(number) => "?encore={number}"
   }
 }
+
+pub fn of_show(billing: Billing, sways: [Direction]) -> Href {
+  match billing {
+    :act(number) => "?act={number}&show={letters.of(sways)}"
+    :encore(number) => "?encore={number}&show={letters.of(sways)}"
+  }
+}
+
+// An address that works from anywhere, in whichever folder the page is served.
+pub fn in_full(address: Href) -> Text { "{window.origin}{window.location.pathname}{address}" }
 
 // The puzzle that the page's address names, if there's such a puzzle.
 pub fn billing() -> Billing? {

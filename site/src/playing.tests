@@ -54,3 +54,8 @@ pub fn tangles(tab: BrowserTab) -> Text {
 pub fn everything_saved(tab: BrowserTab) -> List<(Text, Text?)> {
   tab.stored_keys(:local).map(key => (copy key, tab.stored(:local, key)))
 }
+
+pub fn copied_link(tab: BrowserTab) -> Text {
+  tab.click("Copy link")
+  tab.copied() else panic("nothing was copied")
+}

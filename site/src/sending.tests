@@ -1,7 +1,7 @@
 // Shows that are sent as links.
 import test_tabs { becomes_true, css, role, wait }
 import ./looking { expect_beads, has_beads_at }
-import ./playing { everything_saved, open, plan, score, sway }
+import ./playing { copied_link, everything_saved, open, plan, score, sway }
 
 with test_tabs
 
@@ -81,4 +81,11 @@ test "it says so even if the player's own plan is at a rainbow" {
   sway(tab, "L")
   tab.visit("/?act=1&show=R")
   expect tab.has_text(role(:status), "show can't be performed") and tab.is_visible("Try again")
+}
+
+test "a copied link is a full address, with just the puzzle and its sways" {
+  tab = open("/?encore=1&show=X&from=a-friend#top")
+  sway(tab, "LFBLLF")
+  expect copied_link(tab) == "https://page.test/?encore=1&show=LFBLLF"
+  expect tab.is_visible("Link copied.")
 }

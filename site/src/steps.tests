@@ -1,7 +1,7 @@
 // Editing a plan. The first four tests are the ticket's cases 1 to 4.
 import test_tabs { becomes_true, css, role, wait }
 import ./looking { expect_beads }
-import ./playing { open, place, plan, score, sway, tangles }
+import ./playing { copied_link, open, place, plan, score, sway, tangles }
 
 with test_tabs
 
@@ -58,6 +58,7 @@ test "a rainbow that's only ahead earns nothing until it's reached" {
   tab.click(place(5))
   expect tab.stored(:local, "progress") == `{"best":{"act-10":3}}`
   expect becomes_true(6s, () => tab.texts(css(".performing")) == ["↑"])
+  expect copied_link(tab).ends_with("/?act=10&show=BLFRB")
 }
 
 test "the sways beyond a rainbow are dimmed, and left out of its stars and its show" {
@@ -71,6 +72,7 @@ test "the sways beyond a rainbow are dimmed, and left out of its stars and its s
   expect plan(tab) == "L|BBB" and tangles(tab) == "0 - - -"
   expect becomes_true(5s, () => tab.texts(css(".performing")) == ["←"])
   expect not becomes_true(2s, () => tab.texts(css(".performing")) == ["↑"])
+  expect copied_link(tab).ends_with("/?act=1&show=L")
 }
 
 test "picking a refused sway from further back gives its reason, and moves nothing" {

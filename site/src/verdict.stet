@@ -1,4 +1,6 @@
 // What takes the place of the controls once the hoops are sorted.
+import browser
+import widgets/toasts
 import ./address
 import ./game
 import ./motion
@@ -10,7 +12,24 @@ fn watch_again() {
   stage.bring_into_view()
 }
 
+fn select_all(field: HTMLInputElement) { field.select() }
+
 pub view Verdict() {
+  // The show's link, if the browser wouldn't copy it.
+  var uncopied: Text? = none
+
+  action copy_link() {
+    skip if running
+
+    link = address.in_full(address.of_show(game.puzzle.billing, game.rehearsal.sways))
+    if await Clipboard.write(link) {
+      @uncopied = none
+      toasts.show("Link copied.", kind: :success, duration: 2s)
+    } else {
+      @uncopied = link
+    }
+  }
+
   next = game.puzzle.billing.next()
 
   <div class="corners">
@@ -21,7 +40,14 @@ pub view Verdict() {
     // This takes Redo's place, where one click too many has to be harmless.
     <button class="bottom right" on.click={watch_again()}>"Watch again"</button>
     <button class="top left" on.click={game.restart()}>"Try again"</button>
+    <button class="top right" on.click={copy_link()}>"Copy link"</button>
   </div>
+  if @uncopied is some(link) {
+    <label>
+      "Your browser wouldn't copy the link, so copy it from here"
+      <input readonly autofocus value={link} on.mount={select_all(element)}/>
+    </label>
+  }
 }
 
 // All that's offered to someone who's only watching.
