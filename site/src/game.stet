@@ -29,7 +29,11 @@ pub var reply: Reply? = none
 // The sway that the player is pointing at, whose effect the chart shows.
 pub var aim: Direction? = none
 
+// The shortest solution that the player has found to this puzzle.
+pub var best: Routine? = none
+
 live saved = storage.slot("progress", Progress())
+live other_tabs = storage.watch("best/", on.outside_change: recall_best())
 
 pub live progress = @saved.value
 pub live puzzle = @attempt.puzzle
@@ -55,6 +59,7 @@ pub live remark = match @reply {
 // Opens a puzzle to be played, unless `show` has the letters of a solution to watch.
 pub fn begin(billing: Billing, show: Str?) {
   @attempt = keeping.load_plan(Puzzle(billing))
+  recall_best()
   @watched = if show is some(letters) { solution.parse(@puzzle, letters) } else { none }
   set_stage()
   if show is not none and not @is_watching { @reply = :no_show }
@@ -148,6 +153,10 @@ fn keep_plan() {
 fn finish() {
   @aim = none
   save_stars(@attempt)
+  keeping.save_best(@attempt)
+  recall_best()
 }
+
+fn recall_best() { @best = keeping.load_best(@puzzle) }
 
 fn save_stars(finished: Attempt) { @saved.change(it => it.record(finished)) }

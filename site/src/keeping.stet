@@ -1,15 +1,18 @@
-// Keeps each puzzle's plan in the browser. Each has a key of its own, so that neither damage to one
-// nor a tab that saves one can touch another.
+// Keeps each puzzle's plan and best in the browser. Each has a key of its own, so that neither
+// damage to one nor a tab that saves one can touch another.
 import widgets/toasts
 import ./rules/acts { Billing, Puzzle }
 import ./rules/attempt { Attempt }
 import ./rules/draft
 import ./rules/progress
+import ./rules/routine { Routine }
+import ./rules/solution
 
 // The plans that the browser wouldn't take, so that leaving a puzzle doesn't lose them.
 var unsaved = Map<Billing, Attempt>()
 
 fn plan_key(billing: Billing) -> Text { "plan/{progress.key_of(billing)}" }
+fn best_key(billing: Billing) -> Text { "best/{progress.key_of(billing)}" }
 
 // The plan is empty if none is saved, or if it's damaged.
 pub fn load_plan(puzzle: Puzzle) -> Attempt {
@@ -32,4 +35,18 @@ pub fn save_plan(attempt: Attempt) {
   }
 
   @unsaved[billing] = attempt
+}
+
+// Returns none if no best is saved, or if it's damaged.
+pub fn load_best(puzzle: Puzzle) -> Routine? {
+  solution.parse(puzzle, try Storage.get(:local, best_key(puzzle.billing)))
+}
+
+// The old best is read afresh, since another tab may have just beaten it.
+pub fn save_best(attempt: Attempt) {
+  key = best_key(attempt.puzzle.billing)
+  text = solution.new_best(attempt, Storage.get(:local, key) else "") else return
+  if not Storage.set(:local, key, text) {
+    toasts.show("This browser wouldn't keep your best.", kind: :error)
+  }
 }

@@ -1,7 +1,7 @@
 // What the browser keeps of a routine.
-import test_tabs { becomes_true, css }
+import test_tabs { BrowserTab, becomes_true, css }
 import ./looking { expect_beads }
-import ./playing { open, plan, score, sway, tangles }
+import ./playing { everything_saved, open, plan, score, sway, tangles }
 
 with test_tabs
 
@@ -102,4 +102,106 @@ test "a plan that can't be saved is reported once, outlasts a visit, and is save
   tab.press("z")
   tab.reload()
   expect plan(tab) == "B|B"
+}
+
+fn best(tab: BrowserTab) -> Text? {
+  if tab.is_visible("Watch my best") { tab.attribute("Watch my best", "href") } else { none }
+}
+
+// This is the ticket's case 6.
+test "the best is the shortest solution and the earlier of a tie, and watching it changes nothing" {
+  set_time_limit(120s)
+  tab = open("/?act=3")
+  expect best(tab) is none
+  for (sways, shortest) in [("BRBBB", "BRBBB"), ("BFR", "BFR"), ("BRR", "BFR"), ("BRBBB", "BFR")] {
+    sway(tab, sways)
+    expect best(tab) == "?act=3&show={shortest}"
+    tab.click("Try again")
+  }
+
+  sway(tab, "L")
+  tab.reload()
+  saved = everything_saved(tab)
+  tab.click("Watch my best")
+  for arrow in ["↑", "↓", "→"] {
+    expect becomes_true(4s, () => tab.texts(css(".performing")) == [arrow])
+  }
+
+  tab.click("Try it yourself")
+  expect plan(tab) == "L|" and everything_saved(tab) == saved
+  expect tab.stored(:local, "progress") == `{"best":{"act-3":3}}`
+}
+
+test "a best has only the made sways, and belongs to its own puzzle" {
+  tab = open("/?act=1")
+  sway(tab, "BBB")
+  tab.click("Start")
+  sway(tab, "L")
+  expect tab.stored(:local, "best/act-1") == "L"
+  tab.click("On to Act 2")
+  expect best(tab) is none
+}
+
+test "watching a shorter show than my best doesn't make it mine" {
+  tab = open("/?act=3")
+  sway(tab, "BRBBB")
+  saved = everything_saved(tab)
+  tab.visit("/?act=3&show=BFR")
+  expect becomes_true(5s, () => tab.count(css(".performing:nth-child(3)")) == 1)
+  tab.click("Try it yourself")
+  expect best(tab) == "?act=3&show=BRBBB" and everything_saved(tab) == saved
+}
+
+test "stars from before bests were kept stay, and the next solution is the best" {
+  tab = open("/?act=3")
+  tab.store(:local, "progress", `{"best":{"act-3":3}}`)
+  tab.reload()
+  expect best(tab) is none
+  sway(tab, "BRBBB")
+  expect best(tab) == "?act=3&show=BRBBB"
+    and tab.stored(:local, "progress") == `{"best":{"act-3":3}}`
+}
+
+test "a damaged best is ignored, costs nothing else, and gives way to a longer one" {
+  set_time_limit(120s)
+  tab = open("/?act=1")
+  sway(tab, "L")
+  tab.visit("/?act=3")
+  sway(tab, "BR")
+  for damaged in ["", "BFRB", "BXR", "RFR", "BF"] {
+    tab.store(:local, "best/act-3", damaged)
+    tab.reload()
+    expect best(tab) is none and plan(tab) == "BR|"
+  }
+
+  sway(tab, "BBB")
+  expect best(tab) == "?act=3&show=BRBBB" and tab.stored(:local, "best/act-1") == "L"
+  expect tab.stored(:local, "progress") == `{"best":{"act-1":3,"act-3":2}}`
+}
+
+test "two tabs on one puzzle share the shorter best" {
+  (first, second) = (open("/?act=3"), open("/?act=3"))
+  sway(first, "BRBB")
+  sway(second, "BFR")
+  expect best(first) == "?act=3&show=BFR"
+  sway(first, "B")
+  expect best(first) == "?act=3&show=BFR" and best(second) == "?act=3&show=BFR"
+}
+
+test "a tab that slept through another's best doesn't replace it with a longer one" {
+  tab = open("/?act=3")
+  tab.store(:local, "best/act-3", "BFR", is_heard: false)
+  sway(tab, "BRBBB")
+  expect tab.stored(:local, "best/act-3") == "BFR"
+}
+
+test "a best that can't be saved is reported, and is saved when its rainbow is next reached" {
+  tab = open("/?act=1")
+  tab.set_storage_full(true)
+  sway(tab, "L")
+  expect tab.is_visible("This browser wouldn't keep your best.")
+  tab.set_storage_full(false)
+  for key in ["z", "y"] { tab.press(key) }
+
+  expect best(tab) == "?act=1&show=L"
 }

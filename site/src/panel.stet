@@ -1,5 +1,6 @@
 // Everything beside the stage: the act's name, the score and the controls.
 import icons { Icon }
+import ./address
 import ./band
 import ./game
 import ./motion
@@ -69,6 +70,11 @@ view Footer() {
       <button disabled={game.plan.is_empty()} on.click={game.restart()}>
         <Icon name={icons.rotate_ccw}/>"Restart"
       </button>
+    }
+    if game.best is some(best) {
+      <a class="button" href={address.of_show(game.puzzle.billing, best.sways)}>
+        <Icon name={icons.play}/>"Watch my best"
+      </a>
     }
   </footer>
 }

@@ -1,5 +1,6 @@
-// Solutions, as they're sent in links.
+// Solutions, as they're sent in links and saved as bests.
 import ./acts { Puzzle }
+import ./attempt { Attempt }
 import ./hoop { Direction }
 import ./letters { spells }
 import ./pose { Pose }
@@ -7,7 +8,7 @@ import ./routine { Routine, outcome }
 
 // None of the sways is refused, and the first rainbow is at the last of them.
 spec fn solves(start: Pose, sways: [Direction]) -> Bool {
-  not sways.is_empty() and outcome(start, sways) is some(pose) and pose.is_rainbow()
+  outcome(start, sways) is some(pose) and pose.is_rainbow()
 }
 
 // The routine that these letters spell, if it solves the puzzle.
@@ -22,6 +23,27 @@ pub fn parse(puzzle: Puzzle, text: Str) -> Routine? {
 
   sways = try letters.parse(text)
   routine = Routine.along(puzzle.start, sways)
-  if sways.is_empty() or routine.sways.size < sways.size { return none }
+  if routine.sways.size < sways.size { return none }
   if routine.pose().is_rainbow() { routine } else { none }
+}
+
+// The text to save as the puzzle's best in place of `saved`, if this attempt has beaten that.
+pub fn new_best(attempt: Attempt, saved: Str) -> Text? {
+  spec start = attempt.puzzle.start
+  spec made = attempt.routine.sways
+
+  // A tie leaves the earlier best, and text that doesn't solve the puzzle is no best at all.
+  claim (result is not none) == (solves(start, made) and every best: [Direction] {
+    if spells(saved, best) and solves(start, best) { made.size < best.size }
+  })
+
+  // What's saved solves the puzzle, and is never longer than the best that it replaces.
+  claim if result is some(text) { spells(text, made) and solves(start, made) }
+  claim every best: [Direction] {
+    if result is some(text) and spells(saved, best) and solves(start, best) { text.size <= saved.size }
+  }
+
+  if not attempt.is_solved() { return none }
+  if parse(attempt.puzzle, saved) is some(best) and best.sways.size <= attempt.marker() { return none }
+  letters.of(attempt.routine.sways)
 }
