@@ -131,6 +131,18 @@ class BuiltSite(unittest.TestCase):
         self.assertIn("A rainbow in 2 sways", self.tab.evaluate("document.body.innerText"))
         self.assertIsNone(self.tab.evaluate("document.querySelector('input')"))
 
+    def test_a_show_that_begins_before_any_click_saves_up_no_notes(self):
+        self.tab.visit("/?act=1&show=L")
+        self.tab.evaluate("""var notes = 0, start = OscillatorNode.prototype.start;
+            OscillatorNode.prototype.start = function (at) { notes += 1; start.call(this, at) }""")
+        while not self.tab.evaluate("document.querySelector('.performing') !== null"):
+            self.tab.wait_for_paint()
+        # The browser would hold these, and play them all at once after the first click.
+        self.assertEqual(self.tab.evaluate("notes"), 0)
+        self.tab.click("Try it yourself")
+        self.tab.click("Sway left")
+        self.assertGreater(self.tab.evaluate("notes"), 0)
+
 
 if __name__ == "__main__":
     signal.alarm(120)

@@ -28,6 +28,9 @@ pub fn play(notes: [Note]) {
 }
 
 fn ring(note: Note) {
+  // A link's show begins before any press. The browser would hold its notes, and play them all at
+  // once later.
+  if window.supports("UserActivation") and not navigator.user_activation.has_been_active { return }
   if @audio is none and window.supports("AudioContext") { @audio = AudioContext() }
   context = @audio else return
   start = context.current_time + note.delay
