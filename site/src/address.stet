@@ -32,6 +32,8 @@ pub fn billing() -> Billing? {
 pub fn show() -> Text? { router.query("show") }
 
 // Whether the page's address is meant to lead to a puzzle, though it may name none.
-pub fn seeks_puzzle() -> Bool { ["act", "encore", "show"].any(name => router.query(name) is not none) }
+pub fn seeks_puzzle() -> Bool {
+  ["act", "encore", "show"].any(name => router.query(name) is not none)
+}
 
 fn number_after(name: Str) -> Int? { router.query(name)?.to_int() }

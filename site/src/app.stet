@@ -16,7 +16,12 @@ import ./welcome { Welcome }
 with Speaker = BrowserSpeaker {}
 
 // No other handler may save anything, so none can go round the proofs about `Progress.record`.
-claim never uses Storage.set except [game.save_stars, keeping.save_plan, keeping.save_best, band.toggle]
+claim never uses Storage.set except [
+  game.save_stars,
+  keeping.save_plan,
+  keeping.save_best,
+  band.toggle,
+]
 
 const config = site.Config { base: "./" }
 

@@ -53,7 +53,9 @@ pub view Verdict() {
 // All that's offered to someone who's only watching.
 pub view Seat() {
   <div class="stack">
-    <a class="button primary cue" autofocus href={address.of(game.puzzle.billing)}>"Try it yourself"</a>
+    <a class="button primary cue" autofocus href={address.of(game.puzzle.billing)}>
+      "Try it yourself"
+    </a>
     <button on.click={watch_again()}>"Watch again"</button>
   </div>
 }

@@ -33,7 +33,9 @@ pub fn of(sways: [Direction]) -> Text {
 // Returns none if any letter is unknown.
 pub fn parse(text: Str) -> List<Direction>? {
   claim if result is some(sways) { spells(text, sways) }
-  claim if result is none { every sways: [Direction] { not spells(text, sways) } }
+  claim if result is none {
+    every sways: [Direction] { not spells(text, sways) }
+  }
 
   var sways = List<Direction>()
   for letter in text.bytes { sways.push(try sway_for(letter)) }

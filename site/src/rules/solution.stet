@@ -33,17 +33,23 @@ pub fn new_best(attempt: Attempt, saved: Str) -> Text? {
   spec made = attempt.routine.sways
 
   // A tie leaves the earlier best, and text that doesn't solve the puzzle is no best at all.
-  claim (result is not none) == (solves(start, made) and every best: [Direction] {
-    if spells(saved, best) and solves(start, best) { made.size < best.size }
-  })
+  claim (result is not none)
+    == (solves(start, made) and every best: [Direction] {
+      if spells(saved, best) and solves(start, best) { made.size < best.size }
+    })
 
   // What's saved solves the puzzle, and is never longer than the best that it replaces.
   claim if result is some(text) { spells(text, made) and solves(start, made) }
   claim every best: [Direction] {
-    if result is some(text) and spells(saved, best) and solves(start, best) { text.size <= saved.size }
+    if result is some(text) and spells(saved, best) and solves(start, best) {
+      text.size <= saved.size
+    }
   }
 
   if not attempt.is_solved() { return none }
-  if parse(attempt.puzzle, saved) is some(best) and best.sways.size <= attempt.marker() { return none }
+  if parse(attempt.puzzle, saved) is some(best) and best.sways.size <= attempt.marker() {
+    return none
+  }
+
   letters.of(attempt.routine.sways)
 }
