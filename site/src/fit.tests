@@ -41,7 +41,13 @@ fn in_every_window(tab: BrowserTab, check: fn(F64)) {
 
 test "every screen has a whole stage, and nothing too wide, in every window" {
   set_time_limit(120s)
-  (address, keys) = each(("/", ""), ("/?act=9", ""), ("/?encore=1234", "up down left up down down"))
+  (address, keys) = each(
+    ("/", ""),
+    ("/?act=9", ""),
+    ("/?encore=1234", "up down left up down down"),
+    ("/?encore=1&show=LFBLLF", ""),
+    ("/?act=13", ""),
+  )
   tab = open(address)
   for key in keys.words() { tab.press(key) }
 

@@ -49,6 +49,16 @@ pub view Help(on.close) {
       "A tangle is a pair of hoops that are level or the wrong way up. Par is the fewest sways that "
       "can sort them, and earns three stars. Up to two more sways earns two stars."
     </p>
+    <p class="muted">
+      "The row of sways is your plan, and each shows the tangles that it leaves. Undo and Redo move its "
+      "marker, and so does picking Start or a sway. A new sway replaces the first one ahead of the "
+      "marker, Cut drops all that are ahead, and Restart empties the plan. A sway that would be refused "
+      "is marked in red. Those beyond it, or beyond a rainbow, are dimmed."
+    </p>
+    <p class="muted">
+      "Your browser keeps each puzzle's plan, and Watch my best plays your shortest solution. At a "
+      "rainbow, Copy link gives you an address where a friend can watch your show."
+    </p>
     <footer><button on.click={on.close()}>"Close"</button></footer>
   </dialog.Dialog>
 }

@@ -79,3 +79,11 @@ test "the help lists the keys, and leaves the act as it was" {
   tab.click("Close")
   expect tab.texts(css(".made")) == ["→"]
 }
+
+test "the help explains editing, keeping and sending" {
+  tab = open("/?act=2")
+  tab.click("How to play")
+  for control in ["Start", "marker", "Redo", "Cut", "Watch my best", "Copy link"] {
+    expect tab.has_text(role(:dialog), control)
+  }
+}
