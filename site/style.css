@@ -61,6 +61,9 @@ main {
 
 .panel h2 { margin: 0; font: 700 1.6rem/1.2 var(--font-heading); }
 
+/* At the bottom of a phone, a toast would cover the plan. */
+.toasts { --toasts-inset: 3.75rem 1rem auto auto; }
+
 dialog h2 { font: 700 1.4rem var(--font-heading); }
 
 .cue { min-height: 3rem; font-size: 1.05rem; font-weight: 700; }

@@ -154,3 +154,20 @@ test "a double click that reaches a rainbow by Redo or by picking doesn't skip t
     expect tab.address() == "/?act=2" and plan(tab) == "RL|"
   }
 }
+
+test "a double click on Try it yourself doesn't edit the visitor's own plan" {
+  set_time_limit(120s)
+  (width, height) = each((375, 667), (1280, 800))
+  tab = open("/?act=2")
+  tab.resize(width, height)
+  sway(tab, "BB")
+  tab.press("z")
+  tab.visit("/?act=2&show=RL")
+  tab.hover("Try it yourself")
+  for _ in 0..2 {
+    tab.pointer_down()
+    tab.pointer_up()
+  }
+
+  expect plan(tab) == "B|B"
+}

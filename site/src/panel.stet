@@ -24,8 +24,8 @@ pub view Panel() {
     <p class="remark" class.is-reply={game.reply is not none} role="status">{game.remark}</p>
     <Score/>
     if game.is_watching {
-      <ShowSteps/>
       <Seat/>
+      <ShowSteps/>
     } else {
       if game.is_solved { <Verdict key={game.puzzle.billing}/> } else { <Controls/> }
       <Steps/>

@@ -14,7 +14,7 @@ test "a link's show is performed, and nothing that the visitor does changes anyt
   tab.visit("/?act=10&show=BLFRB")
   expect tab.texts(role(:status)) == ["You're watching a show of 5 sways. Par is 5."]
   expect plan(tab) == "BLFRB|" and score(tab) == "5 sways, par 5, 0 tangles"
-  expect tab.texts(css(".panel :is(a, button)")) == ["Try it yourself", "Watch again"]
+  expect tab.texts(css(".panel :is(a, button)")) == ["Watch again", "Try it yourself"]
   (screen, hoops) = (tab.screen(), tab.name_of(css("#ring")))
   for key in "up down left right z y x r h".words() {
     tab.press(key)

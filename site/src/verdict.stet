@@ -52,10 +52,11 @@ pub view Verdict() {
 
 // All that's offered to someone who's only watching.
 pub view Seat() {
-  <div class="stack">
-    <a class="button primary cue" autofocus href={address.of(game.puzzle.billing)}>
+  <div class="corners seat">
+    <button class="top left" on.click={watch_again()}>"Watch again"</button>
+    // This takes Hint's place, so that a double click can't edit the visitor's own plan.
+    <a class="button primary top right" autofocus href={address.of(game.puzzle.billing)}>
       "Try it yourself"
     </a>
-    <button on.click={watch_again()}>"Watch again"</button>
   </div>
 }
