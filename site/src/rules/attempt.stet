@@ -15,7 +15,7 @@ pub type Attempt {
   claim @routine.poses[0] == @puzzle.start
   claim @routine.sways.size <= @plan.size and @routine.sways == @plan[..@routine.sways.size]
   // The hoops are where the made sways lead from the puzzle's start, with none refused.
-  claim outcome(@puzzle.start, @routine.sways) == some(@routine.pose())
+  claim every count, pose in @routine.poses { outcome(@puzzle.start, @plan[..count]) == some(pose) }
 
 pub fn Attempt.new(take puzzle: Puzzle, take plan: List<Direction> = []) -> Attempt {
   claim result.puzzle == puzzle and result.routine.sways.is_empty() and result.plan == plan

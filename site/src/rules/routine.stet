@@ -17,13 +17,37 @@ pub type Routine { pub readonly poses: List<Pose>, pub readonly sways: List<Dire
 pub fn Routine.new(take start: Pose) -> Routine { Routine { poses: [start], sways: [] } }
 
 // Makes the sways in turn, but stops at the first rainbow, or before the first that's refused.
-pub fn Routine.along(take start: Pose, sways: [Direction]) -> Routine {
+pub fn Routine.along(start: Pose, sways: [Direction]) -> Routine {
+  spec made = result.sways.size
+  claim made <= sways.size and result.sways == sways[..made] and result.poses[0] == start
+  claim every count in 0..=made { outcome(start, sways[..count]) == some(result.poses[count]) }
+  claim every count in made + 1..=sways.size { outcome(start, sways[..count]) is none }
+
   var routine = Routine(start)
-  for direction in sways {
-    if routine.pose().is_rainbow() or not routine.sway(direction) { break }
+  for place, direction in sways {
+    invariant routine.sways == sways[..place] and routine.poses[0] == start
+    invariant every count in 0..=place {
+      outcome(start, sways[..count]) == some(routine.poses[count])
+    }
+
+    if routine.pose().is_rainbow() or not routine.sway(direction) {
+      prove every count in place + 1..=sways.size { outcome(start, sways[..count]) is none } by {
+        stays_stuck(start, sways, place + 1, count)
+      }
+
+      break
+    }
   }
 
   routine
+}
+
+// Once sways lead nowhere, so do any that begin with them.
+proof fn stays_stuck(start: Pose, sways: [Direction], stuck: Size, count: Size) {
+  require stuck <= count <= sways.size and outcome(start, sways[..stuck]) is none
+  claim outcome(start, sways[..count]) is none
+
+  if count > stuck { stays_stuck(start, sways, stuck, count - 1) }
 }
 
 // The pose that the routine has reached.
