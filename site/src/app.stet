@@ -23,6 +23,9 @@ claim never uses Storage.set except [
   band.toggle,
 ]
 
+// Nor can any go round `game.save`, which is never called while a show is being watched.
+claim never uses Storage.set except [game.save, band.toggle]
+
 const config = site.Config { base: "./" }
 
 live billing = address.billing()

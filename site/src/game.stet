@@ -58,6 +58,8 @@ pub live remark = match @reply {
 
 // Opens a puzzle to be played, unless `show` has the letters of a solution to watch.
 pub fn begin(billing: Billing, show: Str?) {
+  claim never uses Storage.set
+
   @attempt = keeping.load_plan(Puzzle(billing))
   recall_best()
   @watched = if show is some(letters) { solution.parse(@puzzle, letters) } else { none }
@@ -114,7 +116,8 @@ pub fn redo() { pick(@attempt.marker() + 1) }
 pub fn cut() {
   if @is_watching or not @has_sways_ahead { return }
   @attempt.cut()
-  keep_plan()
+  save()
+  @reply = none
 }
 
 pub fn restart() {
@@ -135,28 +138,35 @@ fn refuse(mishap: Mishap) {
 
 // She has come to a later sway, whether it's new or was ahead.
 fn move_on() {
+  proved require not @is_watching
+
   follow_plan()
   band.play(music.for_sway(@rehearsal, @sway_count - 1))
-  if @is_solved { finish() }
+  if @is_solved { @aim = none }
 }
 
 fn follow_plan() {
+  proved require not @is_watching
+
+  save()
+  @reply = none
   motion.follow(@rehearsal)
-  keep_plan()
 }
 
-fn keep_plan() {
-  @reply = none
+// The stars go first, in case there's no room for the rest.
+fn save() {
+  // Watching a show never changes the player's stars, plans or bests.
+  proved require not @is_watching
+
+  if @is_solved {
+    save_stars(@attempt)
+    keeping.save_best(@attempt)
+    recall_best()
+  }
+
   keeping.save_plan(@attempt)
 }
 
-fn finish() {
-  @aim = none
-  save_stars(@attempt)
-  keeping.save_best(@attempt)
-  recall_best()
-}
+fn save_stars(finished: Attempt) { @saved.change(it => it.record(finished)) }
 
 fn recall_best() { @best = keeping.load_best(@puzzle) }
-
-fn save_stars(finished: Attempt) { @saved.change(it => it.record(finished)) }

@@ -44,6 +44,13 @@ pub fn load_best(puzzle: Puzzle) -> Routine? {
 
 // The old best is read afresh, since another tab may have just beaten it.
 pub fn save_best(attempt: Attempt) {
+  claim before Storage.set(_, written, value) {
+    written == best_key(attempt.puzzle.billing)
+      and last Storage.get(_, written) returned found
+      and value is some(best)
+      and solution.new_best(attempt, found else "") == best
+  }
+
   key = best_key(attempt.puzzle.billing)
   text = solution.new_best(attempt, Storage.get(:local, key) else "") else return
   if not Storage.set(:local, key, text) {

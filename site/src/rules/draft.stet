@@ -3,6 +3,7 @@ import json { Json }
 import ./acts { Puzzle }
 import ./attempt { Attempt }
 import ./letters
+import ./routine
 
 // The hoops aren't saved. They're worked out again, so no saved text can put them anywhere else.
 data Draft { sways: Text, marker: Size }
@@ -19,4 +20,16 @@ pub fn resume(puzzle: Puzzle, text: Str) -> Attempt? {
   draft = try json.try_decode<Draft>(text)
   var attempt = Attempt(puzzle, plan: try letters.parse(draft.sways))
   if attempt.move_to(draft.marker) { attempt } else { none }
+}
+
+// A plan and its marker come back just as they were saved.
+pub proof fn reads_back(saved: Attempt) {
+  claim resume(saved.puzzle, of(saved)) is some(attempt)
+    and attempt.plan == saved.plan
+    and attempt.marker() == saved.marker()
+
+  written = letters.of(saved.plan)
+  prove json.try_decode<Draft>(of(saved)) == some(Draft { sways: written, marker: saved.marker() })
+  prove letters.parse(written) == some(saved.plan)
+  prove routine.outcome(saved.puzzle.start, saved.plan[..saved.marker()]) is not none
 }
