@@ -143,6 +143,17 @@ class BuiltSite(unittest.TestCase):
         self.tab.click("Sway left")
         self.assertGreater(self.tab.evaluate("notes"), 0)
 
+    def test_a_routine_has_no_limit_on_its_length(self):
+        # In act 1, four sways back bring the hoops round to where they began.
+        letters = "B" * 8000 + "L"
+        self.tab.visit(f"/?act=1&show={letters}")
+        self.assertIn("a show of 8,001 sways", self.tab.evaluate("document.body.innerText"))
+        plan = json.dumps({"sways": letters, "marker": 8000})
+        self.tab.evaluate(f"localStorage['plan/act-1'] = '{plan}'")
+        self.tab.click("Try it yourself")
+        self.tab.click("Redo")
+        self.assertEqual(self.tab.evaluate("localStorage['best/act-1']"), letters)
+
 
 if __name__ == "__main__":
     signal.alarm(120)
