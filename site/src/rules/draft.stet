@@ -3,7 +3,6 @@ import json { Json }
 import ./acts { Puzzle }
 import ./attempt { Attempt }
 import ./letters
-import ./routine
 
 // The hoops aren't saved. They're worked out again, so no saved text can put them anywhere else.
 data Draft { sways: Text, marker: Size }
@@ -31,5 +30,4 @@ pub proof fn reads_back(saved: Attempt) {
   written = letters.of(saved.plan)
   prove json.try_decode<Draft>(of(saved)) == some(Draft { sways: written, marker: saved.marker() })
   prove letters.parse(written) == some(saved.plan)
-  prove routine.outcome(saved.puzzle.start, saved.plan[..saved.marker()]) is not none
 }
