@@ -37,6 +37,7 @@ It's written in Stet, whose pages are experimental, and it has only been tried i
 - An encore's number always means the same puzzle, since it's shared and has stars saved under it.
   After encore 65535 comes encore 0.
 - In a short window, the page scrolls to the stage when an act or a show begins.
+- The band is silent until you've pressed something, so a link's show may begin without its tune.
 - In the show, the hoops also spin in place before the first sway and after the last. If your device
   asks for less motion, they don't, and there's no confetti.
 
@@ -62,7 +63,7 @@ It's written in Stet, whose pages are experimental, and it has only been tried i
 - Opening a puzzle saves nothing. If its marker was left at a rainbow, the show begins again.
 - A plan or a best that's damaged is ignored, and costs nothing else.
 - Tabs on different puzzles keep each other's plans. Of two on one puzzle, each goes on with its own
-  plan, and the one that was changed last is kept.
+  plan until it opens the puzzle again, and the one that was changed last is kept.
 - If a plan or a best can't be saved, the page says so. The plan lasts until a reload, and is saved at
   its next change. The best is saved when its rainbow is next reached.
 
@@ -83,10 +84,13 @@ It's written in Stet, whose pages are experimental, and it has only been tried i
   reloaded, which loses its new ones. It says so at each failure.
 - The page saves under "progress" and "sound", and under keys such as "plan/act-1" and "best/act-1".
   Another page on the same site mustn't use those.
+- A browser has no lock on its storage. If two tabs solve one puzzle within a few milliseconds of each
+  other, the longer solution may be the one that's kept.
 
 ## What's proved
 
-These hold for any hoops and any sways. The claims are in site/src/rules and site/src/scene.stet.
+These hold for any hoops and any sways. The claims are in site/src/rules, and in scene.stet,
+keeping.stet, game.stet and app.stet beside it.
 
 - On each move of a routine, every hoop climbs or sinks by just its lean and the sway, keeps its
   size, and turns clockwise by one, two or three quarters, as its size says.
@@ -105,16 +109,30 @@ These hold for any hoops and any sways. The claims are in site/src/rules and sit
 - Recording a try gives stars only if its sways lead from that puzzle's own start to a rainbow:
   three for par, two for one or two sways more, and one for anything longer.
 - Recording keeps the better of the old and new stars, and changes no other puzzle's.
+- However a plan was edited or read back, its hoops are where its made sways lead from the puzzle's
+  start, with none refused and none after a rainbow.
+- A new sway replaces the first one ahead and keeps the rest, and one that's refused changes nothing.
+  The marker moves to a sway exactly when that can be reached, and leaves the plan alone. Cut drops
+  just the sways ahead.
+- Each sway of a plan is given the tangles that it leaves, or the reason that it would be refused, or
+  is out of reach, as the rules above say. Drawing the row is only tested.
+- The text that's saved for a plan reads back as the same plan and marker.
+- A link's letters, or a saved best's, are accepted exactly when they're all known, none is refused,
+  and the first rainbow is at the last. The show is then those sways, from that puzzle's start.
+- A best is written only if it solves its puzzle, and is shorter than any solution that has just been
+  read from that puzzle's key.
+- No stars, plan or best is saved while a link, a best or the opening number is being watched. This
+  one rests on Stet's experimental model of a page's state.
 
-The compiler also checks, by a claim in app.stet, that the page writes to the browser's storage only
-from the function that records a try and the one that switches the sound. What those two write is
-only tested.
+The compiler also checks that opening a puzzle saves nothing, and that the page writes to the
+browser's storage only from the functions that save stars, a plan, a best and the sound. Apart from
+the best, what those write, and under which key, is only tested.
 
 ### Where the proofs stop
 
 - They cover what the rules work out, and not what the page shows or says about it, or which rule a
   button calls.
-- That the page records a try when it's solved, by the one line of `save_stars`, is only tested.
+- That the page saves the plan at each change, and the stars and the best at a rainbow, is only tested.
   Stars that are already in the browser are believed, even if someone wrote them there by hand.
 - A puzzle's own start is whatever `start_of` deals for its number. The proofs about puzzles, hints
   and stars assume that the dealing ends, and say nothing of which hoops it deals.
@@ -126,14 +144,18 @@ only tested.
   back from the canvas at their addresses. `stet run --release slow/every_encore.stet` takes a few
   minutes to check that all of them load and are unchanged, so run it after a change to rules/.
 - The number of tangles, when it isn't zero, and which puzzle is offered next.
+- That a damaged plan is ignored, that damage and other tabs cost nothing else, and what happens when
+  storage is full.
+- That a watcher's keys and drags change nothing on the screen, and the link that's copied.
 - That the animation ends where the rules say, however quickly the player goes.
 - That the show makes each sway on its beat, for generated routines, and holds still for someone who
   wants less motion. One show is followed pose by pose in the canvas's pixels.
 - The page itself: the buttons and their arrows, keys, dragging, addresses, the wording of hints and
   refusals, the text that's saved, and fitting small screens. Tests read the chart, three of the
   hoops, her hips, the confetti and the final rainbow back from the canvas's pixels.
-- That a canvas is painted again when the browser restores it, and that only the main mouse button
-  drags a sway. test/chromium.py tries these on the built site.
+- That a canvas is painted again when the browser restores it, that only the main mouse button drags a
+  sway, that a link is shown if it can't be copied, that the band waits for a press, and a routine of
+  8,001 sways. test/chromium.py tries these on the built site.
 - When the band plays, and the tune of one short show. Nobody has listened to it.
 
 The rest of the scenery has only been looked at.
@@ -141,9 +163,14 @@ The rest of the scenery has only been looked at.
 ## The code
 
 In site/src, rules/ has the puzzle, and knows nothing about the page. game.stet has the state of
-play, and motion.stet has the animation's. reel.stet, show.stet and scene.stet work out each frame as
-plain data, which picture/ paints. Most of the other files are views, starting from app.stet.
+play, and motion.stet has the animation's. keeping.stet saves plans and bests. reel.stet, show.stet
+and scene.stet work out each frame as plain data, which picture/ paints. Most of the other files are
+views, starting from app.stet.
 
-It uses Stet's look, icons, dialog, shortcuts and tooltips. It leaves out extra/undo, since the
-routine is already its own history and the show has to read it. It also leaves out extra/gestures,
-which pans and zooms, where a drag here only picks one of four directions.
+It uses Stet's look, icons, dialog, shortcuts, toasts and tooltips. It leaves out these:
+
+- extra/undo, since the plan is already its own history, and keeps its later sways after an edit.
+- extra/gestures, which pans and zooms, where a drag here only picks one of four directions.
+- widgets/list_keys, since the arrow keys sway. Tab goes along the row.
+- storage's slots and records, for plans and bests. One slot could lose every puzzle's at once, a
+  slot's key can't follow the puzzle, and records arrive only after the page has opened.
