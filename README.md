@@ -7,8 +7,9 @@ Twelve acts grow from two hoops to a dozen. After them come numbered encores, ea
 address that you can send to a friend.
 
 Sway with the four buttons, with the arrow keys, or by dragging on the stage. Z undoes a sway, Y
-redoes it, X cuts the sways ahead, R restarts and H gives a hint. The chart shows each hoop as a bead,
-with its place in the rainbow and an arrow for its lean. Point at a sway to see what it would do.
+redoes it, X cuts the sways ahead, D removes the next one that you pick, R restarts and H gives a hint.
+The chart shows each hoop as a bead, with its place in the rainbow and an arrow for its lean. Point at
+a sway to see what it would do.
 
 The row of sways is a plan, which you can go back into and change. The browser keeps it, along with
 your best solution, and you can send any solution as a link.
@@ -53,7 +54,24 @@ It's written in Stet, whose pages are experimental, and it has only been tried i
   Restart and Try again empty the plan.
 - Each sway shows the tangles that it leaves, but the first that would be refused is marked instead.
   Trying to reach that one gives the reason, and leaves the marker where it was.
-- Sways beyond a refused one, or beyond the first rainbow, are dimmed, and picking them does nothing.
+- Sways beyond a refused one, or beyond the first rainbow, are dimmed, and the marker can't go to them.
+
+### Removing a sway
+
+- Remove waits for you to pick a sway, and takes that one out. It can be any in the row, even one
+  that's marked or dimmed, and even during your own show. An empty plan has nothing to wait for.
+- A removal takes out only the picked sway, and keeps the others in their order.
+- Nothing is removed unless the page was waiting for a sway to remove, and one press removes one.
+- The marker keeps its place among the sways that are left. Removing a made sway moves the hoops at
+  once, and a rainbow that way counts just as swaying to it does. Removing one that's ahead leaves the
+  hoops alone, and your show goes on.
+- The hoops can only be where the made sways lead, so the marker can't always keep its place. If a
+  made sway would now be refused, the marker stops before it, and the page says why. If a rainbow now
+  comes sooner, the marker stops there, and it counts. The later sways stay in the plan, ahead.
+- Remove again, or Escape, stops the waiting and changes nothing else. Swaying, picking Start, Undo,
+  Redo, Cut, Restart, Try again, Hint and leaving the puzzle stop it too, and then do as they always do,
+  even if that's nothing.
+- The shorter plan is kept like any other, and Undo doesn't bring a removed sway back.
 
 ### What the browser keeps
 
