@@ -71,6 +71,27 @@ pub fn Attempt.cut(edit self) {
   @plan.truncate(@marker())
 }
 
+// Takes out the plan's sway at this place, where 0 is the first.
+pub fn Attempt.remove(edit self, place: Size) {
+  require place < @plan.size
+  claim @puzzle == old @puzzle and @plan == (old @plan)[..place] + (old @plan)[place + 1..]
+  claim if place >= old @marker() { @routine == old @routine }
+
+  // The other made sways stay made, as far as they still can be.
+  claim if place < old @marker() {
+    every count in 0..old @marker() {
+      (count <= @marker()) == (outcome(@puzzle.start, @plan[..count]) is not none)
+    }
+  }
+
+  // The player loses no move from before that sway, and is given none that was only ahead.
+  claim if place < old @marker() { place <= @marker() < old @marker() }
+
+  made = @marker()
+  _ = @plan.remove(place)
+  if place < made { @routine = Routine.along(@puzzle.start, @plan[..made - 1]) }
+}
+
 pub fn Attempt.is_solved(self) -> Bool {
   // The same sways, made afresh from the puzzle's start, would end in a rainbow.
   claim result == solver.sorts(@puzzle.start, @routine.sways)

@@ -1,8 +1,9 @@
 import ./draft
+import ./letters
 import ./outlook { Prospect }
 import ./pose { Pose }
 
-type Edit = sway(Direction) | pick(place: u8) | cut
+type Edit = sway(Direction) | pick(place: u8) | cut | remove(place: u8)
 type Edits = List<Edit> where it.size <= 30
 
 // The ticket's rules for a plan, written plainly and apart from Attempt.
@@ -27,6 +28,11 @@ fn Model.apply(edit self, step: Edit) {
     }
     :pick(place) => if place <= @plan.size and @pose_after(place) is not none { @marker = place }
     :cut => @plan.truncate(@marker)
+    :remove(place) => {
+      @plan = @plan[..place] + @plan[place + 1..]
+      if place < @marker { @marker -= 1 }
+      while @pose_after(@marker) is none { @marker -= 1 }
+    }
   }
 }
 
@@ -60,6 +66,12 @@ test "however a plan is edited, it agrees with a plain model, and can be saved" 
           attempt.cut()
           model.apply(step)
         }
+        :remove(number) => {
+          if model.plan.is_empty() { continue }
+          place = number % model.plan.size
+          attempt.remove(place)
+          model.apply(:remove(u8(place)))
+        }
       }
 
       expect attempt.plan == model.plan and attempt.marker() == model.marker
@@ -69,4 +81,20 @@ test "however a plan is edited, it agrees with a plain model, and can be saved" 
 
     expect draft.resume(puzzle, draft.of(attempt)) == attempt
   }
+}
+
+// The plan that's left when the sway of this number is removed, with all of `made` made before.
+fn without(puzzle: Puzzle, made: Str, number: Size) -> Text {
+  var attempt = Attempt(puzzle, plan: letters.parse(made) else panic("those aren't sways"))
+  if not attempt.move_to(made.size) { panic("those sways can't be made") }
+  attempt.remove(number - 1)
+  left = letters.of(attempt.plan)
+  "{left[..attempt.marker()]}|{left[attempt.marker()..]}"
+}
+
+test "a removal keeps the marker's place, unless a sway is now refused or a rainbow comes sooner" {
+  expect without(Puzzle(:act(10)), "BBLFR", 2) == "BLFR|"
+  expect without(Puzzle(:act(10)), "BFFR", 1) == "|FFR"
+  expect without(Puzzle(:act(1)), "BLB", 1) == "L|B"
+  expect without(Puzzle(:act(1)), "L", 1) == "|"
 }
