@@ -15,7 +15,7 @@ import ./rules/routine { Routine }
 import ./rules/solution
 import ./words
 
-pub type Reply = refusal(Mishap) | hint(Hint) | no_show
+pub type Reply = refusal(Mishap) | stopped_short(Mishap) | hint(Hint) | no_show
 
 var attempt = Attempt(Puzzle(:act(1)))
 
@@ -25,6 +25,9 @@ var watched: Routine? = none
 
 // The answer to the player's last step, which is shown in place of the act's tip.
 pub var reply: Reply? = none
+
+// Whether the page is waiting for a sway to remove.
+pub var is_removing = false
 
 // The sway that the player is pointing at, whose effect the chart shows.
 pub var aim: Direction? = none
@@ -48,7 +51,9 @@ pub live is_solved = @pose.is_rainbow()
 pub live stars = stars_for(@sway_count, @puzzle.par)
 
 pub live remark = match @reply {
+  _ if @is_removing => words.pick_to_remove
   some(:refusal(mishap)) => words.refusal(mishap, @pose)
+  some(:stopped_short(mishap)) => words.stopped_short(@sway_count + 1, mishap, @pose)
   some(:hint(hint)) => words.advice(hint)
   some(:no_show) => words.no_show
   none if @is_watching => words.announcement(@sway_count, @puzzle.par)
@@ -74,6 +79,7 @@ pub fn perform_opening_number() {
 }
 
 fn set_stage() {
+  stop_removing()
   @reply = none
   @aim = none
   motion.cut_to(@rehearsal)
@@ -84,6 +90,7 @@ pub fn aim_at(direction: Direction?) {
 }
 
 pub fn sway(direction: Direction) {
+  stop_removing()
   if @is_watching or @is_solved { return }
   if @attempt.sway(direction) {
     move_on()
@@ -93,8 +100,14 @@ pub fn sway(direction: Direction) {
   }
 }
 
-// Moves the marker to the plan's sway of this number, where 0 is Start.
+// The player has picked the plan's sway of this number, where 0 is Start.
 pub fn pick(number: Size) {
+  if @is_watching { return }
+  if @is_removing and number > 0 { remove(number - 1) } else { move_marker(number) }
+}
+
+fn move_marker(number: Size) {
+  stop_removing()
   from = @attempt.marker()
   if @is_watching or number == from { return }
   if @attempt.move_to(number) {
@@ -107,26 +120,53 @@ pub fn pick(number: Size) {
   }
 }
 
-pub fn undo() {
-  if @attempt.marker() > 0 { pick(@attempt.marker() - 1) }
-}
+pub fn undo() { move_marker(max(@attempt.marker() - 1, 0)) }
 
-pub fn redo() { pick(@attempt.marker() + 1) }
+pub fn redo() { move_marker(@attempt.marker() + 1) }
 
 pub fn cut() {
+  stop_removing()
   if @is_watching or not @has_sways_ahead { return }
   @attempt.cut()
   save()
   @reply = none
 }
 
+pub fn toggle_removing() {
+  if @is_watching or @plan.is_empty() { return }
+  @is_removing = not @is_removing
+}
+
+pub fn stop_removing() { @is_removing = false }
+
+fn remove(place: Size) {
+  stop_removing()
+  made = @attempt.marker()
+  @attempt.remove(place)
+  if place >= made {
+    save()
+    @reply = none
+    return
+  }
+
+  if @is_solved { move_on() } else { follow_plan() }
+
+  // No sway leads from the old hoops to the new, so there's nothing to animate.
+  motion.cut_to(@rehearsal)
+  if @sway_count < made - 1 and @prospects[@sway_count] is :refused(mishap) {
+    @reply = :stopped_short(mishap)
+  }
+}
+
 pub fn restart() {
+  stop_removing()
   if @is_watching { return }
   @attempt = Attempt(@puzzle)
   follow_plan()
 }
 
 pub fn ask_for_hint() {
+  stop_removing()
   if @is_watching { return }
   @reply = hint_for(@attempt).map(hint => Reply.hint(hint))
 }
@@ -136,7 +176,7 @@ fn refuse(mishap: Mishap) {
   band.play(music.clatter)
 }
 
-// She has come to a later sway, whether it's new or was ahead.
+// She has come to a later sway, whether it's new or was ahead, or to a rainbow by a removal.
 fn move_on() {
   proved require not @is_watching
 

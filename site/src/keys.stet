@@ -3,7 +3,7 @@ import widgets/shortcuts { Command }
 import ./game
 import ./rules/hoop { Direction }
 
-pub type Order = sway(Direction) | undo | redo | cut | restart | hint
+pub type Order = sway(Direction) | undo | redo | cut | remove | stop_removing | restart | hint
 
 pub const commands: List<Command<Order>> = [
   Command { id: :sway(:back), label: "Sway back", keys: "up" },
@@ -13,6 +13,8 @@ pub const commands: List<Command<Order>> = [
   Command { id: :undo, label: "Undo", keys: "z" },
   Command { id: :redo, label: "Redo", keys: "y" },
   Command { id: :cut, label: "Cut", keys: "x" },
+  Command { id: :remove, label: "Remove", keys: "d" },
+  Command { id: :stop_removing, label: "Stop removing", keys: "escape" },
   Command { id: :restart, label: "Restart", keys: "r" },
   Command { id: :hint, label: "Hint", keys: "h" },
 ]
@@ -27,6 +29,8 @@ pub fn press(event: KeyEvent) {
     :undo => game.undo()
     :redo => game.redo()
     :cut => game.cut()
+    :remove => if not event.repeat { game.toggle_removing() }
+    :stop_removing => game.stop_removing()
     :restart => game.restart()
     :hint => game.ask_for_hint()
   }

@@ -23,6 +23,8 @@ dt { color: var(--muted-foreground); font-size: 0.8rem; }
 dd { margin: 0; font: 700 1.6rem/1.2 var(--font-heading); }
 
 footer { display: flex; flex-wrap: wrap; justify-content: center; gap: 0.4rem; }
+footer > :is(a, button) { gap: 0.25rem; padding-inline: 0.5rem; }
+footer > [aria-pressed="true"] { background: #ff9aa5; color: #1b0d26; }
 
 /* On a phone, the score shares the title's row, and the sways come as near the stage as they can. */
 @media (max-width: 52rem), (max-height: 36rem) {

@@ -21,7 +21,14 @@ pub view Panel() {
       <p class="eyebrow">{game.puzzle.billing.label()}</p>
       <h2>{game.puzzle.title}</h2>
     </hgroup>
-    <p class="remark" class.is-reply={game.reply is not none} role="status">{game.remark}</p>
+    <p
+      id="remark"
+      class="remark"
+      class.is-reply={game.reply is not none or game.is_removing}
+      role="status"
+    >
+      {game.remark}
+    </p>
     <Score/>
     if game.is_watching {
       <Seat/>
@@ -71,6 +78,13 @@ view Footer() {
         <Icon name={icons.rotate_ccw}/>"Restart"
       </button>
     }
+    <button
+      disabled={game.plan.is_empty()}
+      aria-pressed={game.is_removing}
+      on.click={game.toggle_removing()}
+    >
+      <Icon name={icons.eraser}/>"Remove"
+    </button>
     if game.best is some(best) {
       <a class="button" href={address.of_show(game.puzzle.billing, best.sways)}>
         <Icon name={icons.play}/>"Watch my best"

@@ -52,3 +52,8 @@ button {
 .blocked, .blocked .ahead { border-color: currentColor; color: #ff9aa5; }
 .dimmed { opacity: 0.4; cursor: default; }
 .dimmed .ahead { border-color: currentColor; color: var(--muted-foreground); }
+
+/* While the page waits for a sway to remove, any can be picked. Nothing here moves the row. */
+.removing { border-radius: 8px; outline: 2px dashed #ff9aa5; outline-offset: 2px; background: #ff9aa51f; }
+.removing .step { cursor: pointer; }
+.removing .dimmed { opacity: 0.7; }

@@ -8,7 +8,7 @@ import ./words
 
 // After the plan's sways comes an empty place for each that's left before par.
 pub view Steps() {
-  <ol class="steps" aria-label="Your routine">
+  <ol class="steps" class.removing={game.is_removing} aria-label="Your routine" tabindex="-1">
     <li>
       <button
         class="plain start"
@@ -47,7 +47,8 @@ view Step(beat: Size, sway: Direction, prospect: Prospect) {
     class.dimmed={prospect is :out_of_reach}
     aria-label={words.step(beat + 1, sway, is_made, prospect)}
     aria-current={if game.sway_count == beat + 1 { "step" }}
-    aria-disabled={prospect is :out_of_reach}
+    aria-describedby={if game.is_removing { "remark" }}
+    aria-disabled={prospect is :out_of_reach and not game.is_removing}
     on.click={game.pick(beat + 1)}
   >
     <span

@@ -7,6 +7,7 @@ import ./rules/pose { Mishap, Pose }
 
 pub const dead_end = "She's in a knot, and no sway is safe. Undo, and try another way."
 pub const no_show = "That show can't be performed, but here's the puzzle to try for yourself."
+pub const pick_to_remove = "Pick a sway to remove."
 
 fn name_of(place: Int, pose: Pose) -> Text {
   "{rainbow.hue(place, pose.hoops.size).name} {place + 1}"
@@ -18,6 +19,11 @@ pub fn refusal(mishap: Mishap, pose: Pose) -> Text {
     :drops(place) => "That would drop {name_of(place, pose)} on the floor."
     :flies_off(place) => "That would send {name_of(place, pose)} flying off her fingertips."
   }
+}
+
+// A removal has left the plan's sway of this number refused, though it had been made.
+pub fn stopped_short(number: Int, mishap: Mishap, pose: Pose) -> Text {
+  "She now stops before sway {number}. {refusal(mishap, pose)}"
 }
 
 pub table warning(mishap: Mishap) -> Str {
