@@ -131,6 +131,18 @@ class BuiltSite(unittest.TestCase):
         self.assertIn("A rainbow in 2 sways", self.tab.evaluate("document.body.innerText"))
         self.assertIsNone(self.tab.evaluate("document.querySelector('input')"))
 
+    def test_a_link_that_cannot_be_copied_goes_when_a_removal_makes_another_show(self):
+        self.tab.visit("/?act=1")
+        self.tab.evaluate("""
+            navigator.clipboard.writeText = () => Promise.reject(new DOMException('', 'NotAllowedError'));
+            document.execCommand = () => false""")
+        for label in ["Sway back", "Sway left", "Sway right", "Copy link", "Remove"]:
+            self.tab.click(label)
+        self.assertIn("show=BLR", self.tab.evaluate("document.querySelector('input').value"))
+        self.tab.click(self.tab.evaluate("document.querySelector('.step').ariaLabel"))
+        self.assertIn("A rainbow in 1 sway", self.tab.evaluate("document.body.innerText"))
+        self.assertIsNone(self.tab.evaluate("document.querySelector('input')"))
+
     def test_a_show_that_begins_before_any_click_saves_up_no_notes(self):
         self.tab.visit("/?act=1&show=L")
         self.tab.evaluate("""var notes = 0, start = OscillatorNode.prototype.start;

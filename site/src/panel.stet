@@ -34,7 +34,7 @@ pub view Panel() {
       <Seat/>
       <ShowSteps/>
     } else {
-      if game.is_solved { <Verdict key={game.puzzle.billing}/> } else { <Controls/> }
+      if game.is_solved { <Verdict key={(game.puzzle.billing, game.show_length)}/> } else { <Controls/> }
       <Steps/>
       <Footer/>
     }

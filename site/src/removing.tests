@@ -250,3 +250,19 @@ test "a screen reader is told that any sway can be removed, and keeps its place 
   tab.press_in(place(4), "space")
   expect plan(tab) == "R|LF" and tab.is_focused(css(".steps"))
 }
+
+test "a removal from one rainbow to another begins the new show, in view, and keeps what it earns" {
+  set_time_limit(120s)
+  tab = open("/?act=1")
+  tab.resize(375, 553)
+  sway(tab, "BLBBL")
+  expect tab.stored(:local, "progress") == `{"best":{"act-1":1}}` and performs(tab, "↑")
+  tab.click("Remove")
+  expect tab.bounding_box(css("#ring")).y < 0.0
+  tab.click(place(1))
+  wait(400ms)
+  expect plan(tab) == "L|BBL" and tab.count(css(".performing")) == 0
+  expect tab.bounding_box(css("#ring")).y >= 0.0
+  expect tab.stored(:local, "progress") == `{"best":{"act-1":3}}`
+  expect tab.stored(:local, "best/act-1") == "L" and performs(tab, "←")
+}

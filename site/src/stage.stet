@@ -61,7 +61,7 @@ pub fn bring_into_view() { Window.scroll_into_view("ring") }
 
 pub view Stage() {
   task raise_curtain {
-    restart on game.puzzle.billing, game.is_solved, game.is_watching
+    restart on game.puzzle.billing, game.show_length, game.is_watching
 
     bring_into_view()
   }
