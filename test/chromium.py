@@ -143,6 +143,23 @@ class BuiltSite(unittest.TestCase):
         self.assertIn("A rainbow in 1 sway", self.tab.evaluate("document.body.innerText"))
         self.assertIsNone(self.tab.evaluate("document.querySelector('input')"))
 
+    def test_a_double_click_that_removes_a_sway_does_not_restart(self):
+        # The ninth sway has a line to itself, so Restart moves up into its place when it goes.
+        # Stet then drops the rest of the double click.
+        self.tab.visit("/?act=1")
+        for label in ["Sway back"] * 9 + ["Remove"]:
+            self.tab.click(label)
+        box = self.tab.evaluate(
+            "document.querySelector('.steps li:last-child').getBoundingClientRect().toJSON()")
+        x, y = box["x"] + 4, box["y"] + 24
+        for count in [1, 2]:
+            for step in ["mousePressed", "mouseReleased"]:
+                self.tab.send("Input.dispatchMouseEvent",
+                              type=step, x=x, y=y, button="left", clickCount=count)
+            self.tab.wait_for_paint()
+        self.assertEqual(self.tab.evaluate(f"document.elementFromPoint({x}, {y}).textContent"), "Restart")
+        self.assertEqual(self.tab.evaluate("document.querySelectorAll('.made').length"), 8)
+
     def test_a_show_that_begins_before_any_click_saves_up_no_notes(self):
         self.tab.visit("/?act=1&show=L")
         self.tab.evaluate("""var notes = 0, start = OscillatorNode.prototype.start;

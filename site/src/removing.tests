@@ -266,3 +266,13 @@ test "a removal from one rainbow to another begins the new show, in view, and ke
   expect tab.stored(:local, "progress") == `{"best":{"act-1":3}}`
   expect tab.stored(:local, "best/act-1") == "L" and performs(tab, "←")
 }
+
+test "a double click removes one sway, and doesn't pick the one that closes up" {
+  tab = open("/?act=10")
+  sway(tab, "BBLFR")
+  tab.click("Remove")
+  tab.double_click(place(2))
+  expect plan(tab) == "BLFR|"
+  tab.double_click(place(2))
+  expect plan(tab) == "BL|FR"
+}

@@ -39,6 +39,15 @@ pub view ShowSteps() {
 }
 
 view Step(beat: Size, sway: Direction, prospect: Prospect) {
+  var has_just_removed = false
+
+  // The rest of a double click would pick the sway that has closed up, and move the marker.
+  fn pick(click_count: Int) {
+    if @has_just_removed and click_count > 1 { return }
+    @has_just_removed = game.is_removing
+    game.pick(beat + 1)
+  }
+
   is_made = beat < game.sway_count
 
   <button
@@ -49,7 +58,7 @@ view Step(beat: Size, sway: Direction, prospect: Prospect) {
     aria-current={if game.sway_count == beat + 1 { "step" }}
     aria-describedby={if game.is_removing { "remark" }}
     aria-disabled={prospect is :out_of_reach and not game.is_removing}
-    on.click={game.pick(beat + 1)}
+    on.click={pick(event.click_count)}
   >
     <span
       class={if is_made { "made" } else { "ahead" }}
