@@ -130,6 +130,26 @@ test "a phone shows the stage, the sways, Undo, Redo, Hint and a plan of eight w
   }
 }
 
+test "the buttons under the row share a line, and waiting for a sway to remove moves nothing" {
+  set_time_limit(120s)
+  (width, height) = each((375, 667), (1280, 800))
+  tab = open("/?act=1")
+  tab.resize(width, height)
+  sway(tab, "L")
+  tab.press("r")
+  sway(tab, "BBBBBBBB")
+  expect tab.bounding_box("Restart").y == tab.bounding_box("Remove").y
+  expect tab.bounding_box("Restart").y == tab.bounding_box("Watch my best").y
+  boxes = tab.bounding_boxes(css("#ring, .panel :is(a, button)"))
+  tab.press("d")
+  expect tab.is_visible("Pick a sway to remove.")
+
+  // Three lines of tip are 1/32 of a pixel taller than the room that's kept for them.
+  for i, box in tab.bounding_boxes(css("#ring, .panel :is(a, button)")) {
+    expect box.x == boxes[i].x and box.y.is_near(boxes[i].y, 0.05)
+  }
+}
+
 test "no two of the controls overlap" {
   tab = open("/?act=10")
   tab.resize(each(320, 1280), 800)

@@ -56,6 +56,11 @@ pub view Help(on.close) {
       "is marked in red. Those beyond it, or beyond a rainbow, are dimmed."
     </p>
     <p class="muted">
+      "To take one sway out, press Remove and then pick it. The later ones close up, and the marker "
+      "keeps its place as far as she can still follow them. Undo won't bring it back. To change your "
+      "mind before you pick, press Remove again, or Escape."
+    </p>
+    <p class="muted">
       "Your browser keeps each puzzle's plan, and Watch my best plays your shortest solution. At a "
       "rainbow, Copy link gives you an address where a friend can watch your show."
     </p>

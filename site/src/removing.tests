@@ -276,3 +276,13 @@ test "a double click removes one sway, and doesn't pick the one that closes up" 
   tab.double_click(place(2))
   expect plan(tab) == "BL|FR"
 }
+
+test "How to play explains Remove, and the Escape that closes it leaves the page waiting" {
+  tab = open("/?act=2")
+  sway(tab, "B")
+  for label in ["Remove", "How to play"] { tab.click(label) }
+
+  expect tab.has_text(role(:dialog), "To take one sway out, press Remove and then pick it.")
+  tab.press("escape")
+  expect tab.count(role(:dialog)) == 0 and is_waiting(tab)
+}
