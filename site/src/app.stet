@@ -9,6 +9,7 @@ import ./keeping
 import ./keys
 import ./masthead { Masthead }
 import ./panel { Panel }
+import ./rules/attempt { Attempt }
 import ./stage { Stage }
 import ./swipe
 import ./welcome { Welcome }
@@ -25,6 +26,9 @@ claim never uses Storage.set except [
 
 // Nor can any go round `game.save`, which is never called while a show is being watched.
 claim never uses Storage.set except [game.save, band.toggle]
+
+// Only `game.remove` takes a sway out, and that's never called unless the page is waiting for one.
+claim never uses Attempt.remove except [game.remove]
 
 const config = site.Config { base: "./" }
 

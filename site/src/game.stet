@@ -105,7 +105,6 @@ pub fn sway(direction: Direction) {
 
 // The player has picked the plan's sway of this number, where 0 is Start.
 pub fn pick(number: Size) {
-  if @is_watching { return }
   if @is_removing and number > 0 { remove(number - 1) } else { move_marker(number) }
 }
 
@@ -143,7 +142,11 @@ pub fn toggle_removing() {
 pub fn stop_removing() { @is_removing = false }
 
 fn remove(place: Size) {
+  // Nothing is removed unless the page was waiting for a sway to remove.
+  proved require @is_removing
+
   stop_removing()
+  if @is_watching { return }
   made = @attempt.marker()
   @attempt.remove(place)
   if place >= made {

@@ -34,7 +34,11 @@ pub view Panel() {
       <Seat/>
       <ShowSteps/>
     } else {
-      if game.is_solved { <Verdict key={(game.puzzle.billing, game.show_length)}/> } else { <Controls/> }
+      if game.is_solved {
+        <Verdict key={(game.puzzle.billing, game.show_length)}/>
+      } else {
+        <Controls/>
+      }
       <Steps/>
       <Footer/>
     }
