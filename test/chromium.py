@@ -182,6 +182,12 @@ class BuiltSite(unittest.TestCase):
         self.tab.click("Try it yourself")
         self.tab.click("Redo")
         self.assertEqual(self.tab.evaluate("localStorage['best/act-1']"), letters)
+        self.tab.evaluate("document.querySelector('footer [aria-pressed]').click()")
+        self.tab.wait_for_paint()
+        self.tab.evaluate("document.querySelector('.step').click()")
+        self.tab.wait_for_paint()
+        self.assertEqual(json.loads(self.tab.evaluate("localStorage['plan/act-1']")),
+                         {"sways": letters[1:], "marker": 8000})
 
 
 if __name__ == "__main__":
