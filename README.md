@@ -62,6 +62,7 @@ It's written in Stet, whose pages are experimental, and it has only been tried i
   that's marked or dimmed, and even during your own show. An empty plan has nothing to wait for.
 - A removal takes out only the picked sway, and keeps the others in their order.
 - Nothing is removed unless the page was waiting for a sway to remove, and one press removes one.
+  A double click on a sway removes it and does nothing more.
 - The marker keeps its place among the sways that are left. Removing a made sway moves the hoops at
   once, and a rainbow that way counts just as swaying to it does. Removing one that's ahead leaves the
   hoops alone, and your show goes on.
@@ -132,6 +133,11 @@ keeping.stet, game.stet and app.stet beside it.
 - A new sway replaces the first one ahead and keeps the rest, and one that's refused changes nothing.
   The marker moves to a sway exactly when that can be reached, and leaves the plan alone. Cut drops
   just the sways ahead.
+- A removal takes out just the sway that it's given, and keeps the others in their order. Removing one
+  that's ahead leaves the made sways and the hoops alone. After removing a made one, the other made
+  sways stay made for as far as they can be, and none that was ahead is made.
+- A sway is only removed while the page is waiting for one. This rests on Stet's experimental model of
+  a page's state. What starts and stops the waiting, and which sway a button gives, is only tested.
 - Each sway of a plan is given the tangles that it leaves, or the reason that it would be refused, or
   is out of reach, as the rules above say. Drawing the row is only tested.
 - The text that's saved for a plan reads back as the same plan and marker.
@@ -172,8 +178,9 @@ the best, what those write, and under which key, is only tested.
   refusals, the text that's saved, and fitting small screens. Tests read the chart, three of the
   hoops, her hips, the confetti and the final rainbow back from the canvas's pixels.
 - That a canvas is painted again when the browser restores it, that only the main mouse button drags a
-  sway, that a link is shown if it can't be copied, that the band waits for a press, and a routine of
-  8,001 sways. test/chromium.py tries these on the built site.
+  sway, that a link is shown if it can't be copied, that the band waits for a press, that a double
+  click on a sway can't land on Restart, and a routine of 8,001 sways. test/chromium.py tries these on
+  the built site.
 - When the band plays, and the tune of one short show. Nobody has listened to it.
 
 The rest of the scenery has only been looked at.
