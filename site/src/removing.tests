@@ -286,3 +286,12 @@ test "How to play explains Remove, and the Escape that closes it leaves the page
   tab.press("escape")
   expect tab.count(role(:dialog)) == 0 and is_waiting(tab)
 }
+
+test "Escape still dismisses a tooltip" {
+  tab = open("/?act=1")
+  tab.hover(css("dt", text: "Par"))
+  wait(1s)
+  expect tab.count(role(:tooltip)) == 1
+  tab.press("escape")
+  expect tab.count(role(:tooltip)) == 0
+}
