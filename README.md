@@ -111,55 +111,64 @@ It's written in Stet, whose pages are experimental, and it has only been tried i
 These hold for any hoops and any sways. The claims are in site/src/rules, and in scene.stet,
 keeping.stet, game.stet and app.stet beside it.
 
-- On each move of a routine, every hoop climbs or sinks by just its lean and the sway, keeps its
-  size, and turns clockwise by one, two or three quarters, as its size says.
+### Hoops and sways
+
+- On each move, every hoop climbs or sinks by just its lean and the sway, keeps its size, and turns
+  clockwise by one, two or three quarters, as its size says.
 - Two hoops of one size never share a height, and never change order, however long the routine is.
   No hoop leaves the performer.
-- The rules refuse a sway only if it would break the line above, and the routine is then unchanged.
-  The hoops that a refusal names really would crash, drop or fly off.
-- A sway's preview marks a hoop as at risk exactly when it would crash, drop or fly off, and marks
-  each other hoop by whether it would climb or sink. Painting those marks is only tested.
+- A sway is refused exactly when a hoop would crash, drop or fly off, and it then changes nothing.
+  The hoops that a refusal names really are at risk.
+- A sway's preview marks just the hoops that are at risk, and marks the others by whether they would
+  climb or sink.
 - A position counts as a dead end exactly when every sway would be refused.
-- Hoops count as a rainbow exactly when each is higher than the next, and only then have no tangles.
+- Hoops count as a rainbow exactly when each is higher than the next. A rainbow has no tangles, and any
+  other position has some. How many is only tested.
+
+### Par, hints and stars
+
 - Any puzzle that loads can be solved in its par, and not in fewer sways.
 - There's a hint for every position but a rainbow. If you can still make par, or are within three
   sways of a rainbow, it gives the first sway of a shortest way there, and that way's length.
   Otherwise it sends you back far enough to make par, and no further.
-- Recording a try gives stars only if its sways lead from that puzzle's own start to a rainbow:
-  three for par, two for one or two sways more, and one for anything longer.
-- Recording keeps the better of the old and new stars, and changes no other puzzle's.
+- A try earns stars only if its sways lead from that puzzle's own start to a rainbow: three for par,
+  two for one or two sways more, and one for anything longer.
+- Adding a try's stars keeps the better of the old and the new, and changes no other puzzle's.
+
+### Plans
+
 - However a plan was edited or read back, its hoops are where its made sways lead from the puzzle's
   start, with none refused and none after a rainbow.
-- A new sway replaces the first one ahead and keeps the rest, and one that's refused changes nothing.
-  The marker moves to a sway exactly when that can be reached, and leaves the plan alone. Cut drops
-  just the sways ahead.
-- A removal takes out just the sway that it's given, and keeps the others in their order. Removing one
-  that's ahead leaves the made sways and the hoops alone. After removing a made one, the other made
-  sways stay made for as far as they can be, and none that was ahead is made.
-- A sway is only removed while the page is waiting for one. This rests on Stet's experimental model of
-  a page's state. What starts and stops the waiting, and which sway a button gives, is only tested.
+- A new sway replaces the first one ahead and keeps the rest. Cut drops just the sways ahead.
+- The marker can move to any sway that can be reached, and to no other. That leaves the plan alone.
+- A removal takes out just one sway, and keeps the others in their order. Removing one that's ahead
+  leaves the made sways and the hoops alone. After removing a made one, the other made sways stay made
+  for as far as they can be, and none that was ahead is made.
+- Remove takes a sway out only while the page is waiting for one. That it's the sway you picked, and
+  what starts and stops the waiting, are only tested.
 - Each sway of a plan is given the tangles that it leaves, or the reason that it would be refused, or
-  is out of reach, as the rules above say. Drawing the row is only tested.
-- The text that's saved for a plan reads back as the same plan and marker.
+  is out of reach because it's beyond a refused sway or a rainbow.
+- A plan that's written out as text reads back as the same plan and marker.
+
+### Links, bests and watching
+
 - A link's letters, or a saved best's, are accepted exactly when they're all known, none is refused,
   and the first rainbow is at the last. The show is then those sways, from that puzzle's start.
-- A best is written only if it solves its puzzle, and is shorter than any solution that has just been
-  read from that puzzle's key.
-- No stars, plan or best is saved while a link, a best or the opening number is being watched. This
-  one rests on Stet's experimental model of a page's state.
-
-The compiler also checks that opening a puzzle saves nothing, and that the page writes to the
-browser's storage only from the functions that save stars, a plan, a best and the sound. Apart from
-the best, what those write, and under which key, is only tested.
+- A new best is saved only if it solves its puzzle, and is shorter than any best that the page has just
+  read from the browser.
+- Opening a puzzle saves nothing, and no stars, plan or best is saved while the page is just showing
+  something to watch. That a link, Watch my best and the opening number are treated that way is only tested.
 
 ### Where the proofs stop
 
-- They cover what the rules work out, and not what the page shows or says about it, or which rule a
-  button calls.
-- That the page saves the plan at each change, and the stars and the best at a rainbow, is only tested.
-  Stars that are already in the browser are believed, even if someone wrote them there by hand.
-- A puzzle's own start is whatever `start_of` deals for its number. The proofs about puzzles, hints
-  and stars assume that the dealing ends, and say nothing of which hoops it deals.
+- They cover what the rules work out. What the page draws or says about that, and which rule a button
+  calls, are only tested.
+- They don't promise that saved work is kept. That the page saves at the right moments, gives each
+  puzzle's plan and best a key of its own, and stores the right stars and plan there, is only tested.
+  The compiler does check that only the code that saves stars, plans, bests and the sound writes to storage.
+- Stars that are already in the browser are believed, even if someone wrote them there by hand.
+- The proofs about waiting to remove, and about watching, rest on Stet's experimental model of a page.
+- They don't say which hoops a puzzle starts with, or that dealing them always finishes.
 
 ## What's only tested
 
