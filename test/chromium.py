@@ -12,6 +12,7 @@ import threading
 import unittest
 
 CHROMIUM = os.environ.get("CHROME") or os.environ.get("CHROME_PATH") or shutil.which("chromium")
+KEYS = {"B": "ArrowUp", "R": "ArrowRight", "F": "ArrowDown", "L": "ArrowLeft"}
 
 
 class Site(http.server.SimpleHTTPRequestHandler):
@@ -40,6 +41,7 @@ class Tab:
         self.session = {}
         target = self.send("Target.createTarget", url="about:blank")
         self.session = self.send("Target.attachToTarget", flatten=True, **target)
+        self.send("Page.enable")
 
     def close(self):
         self.browser.communicate()
@@ -48,8 +50,9 @@ class Tab:
         command = {"id": 1, "method": method, "params": params, **self.session}
         self.browser.stdin.write(json.dumps(command).encode() + b"\0")
         self.browser.stdin.flush()
+        self.events = []
         while "id" not in (reply := self.receive()):
-            pass
+            self.events.append(reply)
         assert "result" in reply, reply
         return reply["result"]
 
@@ -59,6 +62,12 @@ class Tab:
             assert byte, "Chromium has exited"
             message += byte
         return json.loads(message)
+
+    def wait_for_event(self, *names):
+        """Returns the first such event since the last command was sent."""
+        while not (found := [event for event in self.events if event["method"] in names]):
+            self.events.append(self.receive())
+        return found[0]["params"]
 
     def evaluate(self, code):
         reply = self.send("Runtime.evaluate", expression=code, returnByValue=True, awaitPromise=True)
@@ -76,6 +85,9 @@ class Tab:
         self.send("Emulation.setEmulatedMedia",
                   features=[{"name": "prefers-reduced-motion", "value": "reduce"}])
         self.send("Page.navigate", url=f"http://127.0.0.1:{SERVER.server_port}{address}")
+        self.wait_for_page()
+
+    def wait_for_page(self):
         while not self.evaluate("document.querySelector('.steps') !== null"):
             pass
         self.wait_for_paint()
@@ -87,6 +99,41 @@ class Tab:
         for step in ["mousePressed", "mouseReleased"]:
             self.send("Input.dispatchMouseEvent", type=step, x=x, y=y, button="left", clickCount=1)
         self.wait_for_paint()
+
+    def press(self, *keys):
+        for key in keys:
+            for step in ["keyDown", "keyUp"]:
+                self.send("Input.dispatchKeyEvent", type=step, key=key)
+        self.wait_for_paint()
+
+    def sway(self, letters):
+        self.press(*(KEYS[letter] for letter in letters))
+
+    def pick(self, number):
+        self.click(self.evaluate(f"document.querySelectorAll('.step')[{number - 1}].ariaLabel"))
+
+    def go(self, steps):
+        """Goes Forward, or Back if steps is negative. Unlike a page test's browser, this one keeps
+        a page that was left by the address bar, and wakes it as it was."""
+        history = self.send("Page.getNavigationHistory")
+        entry = history["entries"][history["currentIndex"] + steps]
+        self.send("Page.navigateToHistoryEntry", entryId=entry["id"])
+        arrival = self.wait_for_event("Page.frameNavigated", "Page.navigatedWithinDocument")
+        assert arrival.get("type") != "Navigation", "the page was loaded afresh"
+        self.wait_for_paint()
+
+    def reload(self):
+        self.send("Page.reload")
+        self.wait_for_event("Page.frameNavigated")
+        self.wait_for_page()
+
+    def texts(self, selector):
+        return self.evaluate(f"[...document.querySelectorAll('{selector}')].map(it => it.textContent)")
+
+    def plan(self):
+        """The row's sways, with a bar after those that are made, as in "BL|F"."""
+        arrows = "".join([*self.texts(".made"), "|", *self.texts(".ahead")])
+        return arrows.translate(str.maketrans("↑→↓←", "BRFL"))
 
 
 class BuiltSite(unittest.TestCase):
@@ -188,6 +235,31 @@ class BuiltSite(unittest.TestCase):
         self.tab.wait_for_paint()
         self.assertEqual(json.loads(self.tab.evaluate("localStorage['plan/act-1']")),
                          {"sways": letters[1:], "marker": 8000})
+
+    def test_back_opens_the_plan_that_was_last_kept(self):
+        self.tab.visit("/?act=10")
+        self.tab.sway("B")
+        self.tab.visit("/?act=10&show=BLFRB")
+        self.tab.click("Try it yourself")
+        self.tab.sway("LFR")
+        self.tab.go(-1)
+        self.tab.go(-1)
+        self.assertEqual(self.tab.texts(".tangles"), ["12", "9", "8", "5"])
+        self.assertEqual(self.tab.texts(".score dd")[0], "4")
+        self.tab.click("Undo")
+        self.tab.reload()
+        self.assertEqual((self.tab.plan(), self.tab.texts(".score dd")[0]), ("BLF|R", "3"))
+
+    def test_back_does_not_bring_back_the_wait_for_a_sway_to_remove(self):
+        self.tab.visit("/?act=10")
+        self.tab.sway("BLF")
+        self.tab.press("d")
+        self.assertEqual(self.tab.texts("#remark"), ["Pick a sway to remove."])
+        self.tab.visit("/?act=3")
+        self.tab.go(-1)
+        self.assertNotEqual(self.tab.texts("#remark"), ["Pick a sway to remove."])
+        self.tab.pick(2)
+        self.assertEqual((self.tab.plan(), self.tab.texts(".score dd")[0]), ("BL|F", "2"))
 
 
 if __name__ == "__main__":
