@@ -2,6 +2,7 @@
 """Tries the built site in Chromium, on events that a page test has no step for."""
 import functools
 import http.server
+import itertools
 import json
 import os
 import shutil
@@ -260,6 +261,29 @@ class BuiltSite(unittest.TestCase):
         self.assertNotEqual(self.tab.texts("#remark"), ["Pick a sway to remove."])
         self.tab.pick(2)
         self.assertEqual((self.tab.plan(), self.tab.texts(".score dd")[0]), ("BL|F", "2"))
+
+    def test_every_move_through_the_history_opens_its_puzzle_afresh(self):
+        # These six places differ by their puzzle, by their page, by both or by neither.
+        self.tab.visit("/?act=10&from=a-friend")
+        for act in [10, 3]:
+            self.tab.click("Acts")
+            self.tab.evaluate(f"document.querySelector('.ticket:nth-child({act})').click()")
+            self.tab.wait_for_paint()
+        for address in ["/?act=3#top", "/?act=10", "/?act=3"]:
+            self.tab.visit(address)
+        acts = [10, 10, 3, 3, 10, 3]
+        route = [5] + [place for a, b in itertools.combinations(range(6), 2) for place in [a, b, a]]
+        moves = [(here, there) for here, there in itertools.pairwise(route) if here != there]
+        plans = map("".join, itertools.product("BRFL", repeat=3))
+        for (here, there), sways in zip(moves, plans):
+            self.tab.press("ArrowUp", "d")
+            self.assertEqual(self.tab.texts("#remark"), ["Pick a sway to remove."])
+            plan = json.dumps({"sways": sways, "marker": 0})
+            self.tab.evaluate(f"localStorage['plan/act-{acts[there]}'] = '{plan}'")
+            self.tab.go(there - here)
+            with self.subTest(here=here, there=there):
+                self.assertEqual(self.tab.plan(), f"|{sways}")
+                self.assertNotEqual(self.tab.texts("#remark"), ["Pick a sway to remove."])
 
 
 if __name__ == "__main__":
