@@ -80,6 +80,9 @@ It's written in Stet, whose pages are experimental, and it has only been tried i
 - A puzzle's best is its shortest solution, and the earlier on a tie. It always solves the puzzle, and
   never gets longer. Stars from before bests were kept have none until the puzzle is solved again.
 - Opening a puzzle saves nothing. If its marker was left at a rainbow, the show begins again.
+- However you come back to a puzzle, it opens with the plan that was last kept, and isn't waiting to
+  remove a sway. Back and Forward open it just as Acts does. Switching between tabs doesn't reopen it,
+  and nor does picking it in Acts while you're still there.
 - A plan or a best that's damaged is ignored, and costs nothing else.
 - Tabs on different puzzles keep each other's plans. Of two on one puzzle, each goes on with its own
   plan until it opens the puzzle again, and the one that was changed last is kept.

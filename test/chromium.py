@@ -191,6 +191,20 @@ class BuiltSite(unittest.TestCase):
         self.assertIn("A rainbow in 1 sway", self.tab.evaluate("document.body.innerText"))
         self.assertIsNone(self.tab.evaluate("document.querySelector('input')"))
 
+    def test_a_link_that_cannot_be_copied_goes_when_back_opens_another_show_of_its_length(self):
+        self.tab.visit("/?act=3")
+        self.tab.evaluate("""
+            navigator.clipboard.writeText = () => Promise.reject(new DOMException('', 'NotAllowedError'));
+            document.execCommand = () => false""")
+        self.tab.sway("BFR")
+        self.tab.click("Copy link")
+        self.assertIn("show=BFR", self.tab.evaluate("document.querySelector('input').value"))
+        self.tab.visit("/?act=1")
+        self.tab.evaluate("""localStorage['plan/act-3'] = '{"sways":"BRR","marker":3}'""")
+        self.tab.go(-1)
+        self.assertEqual(self.tab.plan(), "BRR|")
+        self.assertIsNone(self.tab.evaluate("document.querySelector('input')"))
+
     def test_a_double_click_that_removes_a_sway_does_not_restart(self):
         # The ninth sway has a line to itself, so Restart moves up into its place when it goes.
         # Stet then drops the rest of the double click.

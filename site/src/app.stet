@@ -36,7 +36,7 @@ live billing = address.billing()
 live show = address.show()
 
 task follow_address {
-  restart on @billing, @show
+  restart on @billing, @show, address.returns
 
   swipe.cancel()
   match @billing {

@@ -90,6 +90,16 @@ test "of two tabs on one puzzle, each goes on with its own plan, and the last ch
   expect plan(second) == "BB|"
 }
 
+test "switching between tabs doesn't reopen the puzzle" {
+  (first, second) = (open("/?act=10"), open("/?act=10"))
+  sway(first, "B")
+  first.press("d")
+  first.hide()
+  sway(second, "R")
+  first.show()
+  expect plan(first) == "B|" and first.is_visible("Pick a sway to remove.")
+}
+
 test "a plan that can't be saved is reported once, outlasts a visit, and is saved at its next change" {
   tab = open("/?act=2")
   tab.set_storage_full(true)

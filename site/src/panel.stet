@@ -35,7 +35,7 @@ pub view Panel() {
       <ShowSteps/>
     } else {
       if game.is_solved {
-        <Verdict key={(game.puzzle.billing, game.show_length)}/>
+        <Verdict key={(game.puzzle.billing, game.show_length, address.returns)}/>
       } else {
         <Controls/>
       }
