@@ -79,9 +79,9 @@ class Tab:
         for _ in range(4):
             self.evaluate("new Promise(requestAnimationFrame)")
 
-    def visit(self, address, width=1280, height=800, density=1):
+    def visit(self, address, width=1280, height=800, density=1, mobile=False):
         self.send("Emulation.setDeviceMetricsOverride",
-                  width=width, height=height, deviceScaleFactor=density, mobile=False)
+                  width=width, height=height, deviceScaleFactor=density, mobile=mobile)
         # With less motion, every frame of a pose is the same.
         self.send("Emulation.setEmulatedMedia",
                   features=[{"name": "prefers-reduced-motion", "value": "reduce"}])
@@ -112,6 +112,11 @@ class Tab:
 
     def pick(self, number):
         self.click(self.evaluate(f"document.querySelectorAll('.step')[{number - 1}].ariaLabel"))
+
+    def touch(self, step, fingers):
+        """Starts, moves or ends these fingers, each of which is a number with its x and y."""
+        self.send("Input.dispatchTouchEvent", type=f"touch{step}", touchPoints=[
+            {"id": finger, "x": x, "y": y} for finger, (x, y) in fingers.items()])
 
     def go(self, steps):
         """Goes Forward, or Back if steps is negative. Unlike a page test's browser, this one keeps
@@ -298,6 +303,18 @@ class BuiltSite(unittest.TestCase):
             with self.subTest(here=here, there=there):
                 self.assertEqual(self.tab.plan(), f"|{sways}")
                 self.assertNotEqual(self.tab.texts("#remark"), ["Pick a sway to remove."])
+
+    def test_a_pinch_on_the_chart_enlarges_the_page_and_makes_no_sway(self):
+        self.tab.visit("/?act=10", 375, 667, mobile=True)
+        self.tab.sway("BLFR")
+        self.tab.pick(2)
+        self.tab.touch("Start", {1: (300, 180), 2: (300, 220)})
+        for spread in range(10, 101, 10):
+            self.tab.touch("Move", {1: (300, 180 - spread), 2: (300, 220 + spread)})
+        self.tab.touch("End", {})
+        self.tab.wait_for_paint()
+        self.assertEqual(self.tab.plan(), "BL|FR")
+        self.assertGreater(self.tab.evaluate("visualViewport.scale"), 2)
 
 
 if __name__ == "__main__":

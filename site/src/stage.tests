@@ -91,6 +91,20 @@ test "a drag previews its sway until it's interrupted" {
   expect cue(tab, :small, 6.0) == "unmarked"
 }
 
+test "a second finger takes the preview away, and neither finger brings it back" {
+  set_time_limit(120s)
+  tab = open("/?act=2")
+  tab.finger_down(css("#ring"), 300.0, 300.0)
+  tab.finger_move(css("#ring"), 200.0, 300.0)
+  expect cue(tab, :small, 6.0) == "sinks"
+  tab.finger_down(css("#ring"), 500.0, 300.0, finger: 2)
+  expect cue(tab, :small, 6.0) == "unmarked"
+  (lifted, left) = each((1, 2), (2, 1))
+  tab.finger_up(finger: lifted)
+  tab.finger_move(css("#ring"), 100.0, 300.0, finger: left)
+  expect cue(tab, :small, 6.0) == "unmarked"
+}
+
 // Whether a bead has ink where only a second digit would reach.
 fn has_two_digits(tab: BrowserTab, size: HoopSize, height: F64) -> Bool {
   places = layout_of(tab)

@@ -1,5 +1,5 @@
 import test_tabs { css }
-import ./playing { open }
+import ./playing { open, place, plan, score, sway }
 
 with test_tabs
 
@@ -27,19 +27,27 @@ test "a drag that's brought back or interrupted makes no sway" {
   expect tab.count(css(".made")) == 0
 }
 
-test "two fingers make one sway" {
-  tab = open("/?act=2")
+test "two fingers make no sway, whichever lifts first, and the next drag does" {
+  set_time_limit(120s)
+  tab = open("/?act=10")
+  tab.resize(375, 667)
+  sway(tab, "BLFR")
+  tab.click(place(1))
   for finger in 1..=2 {
-    tab.finger_down(css("#ring"), 200.0 * F64(finger), 300.0, finger: finger)
+    tab.finger_down(css("#ring"), 100.0 * F64(finger), 200.0, finger: finger)
   }
 
   for finger in 1..=2 {
-    tab.finger_move(css("#ring"), 200.0 * F64(finger), 200.0, finger: finger)
+    tab.finger_move(css("#ring"), 100.0 * F64(finger), 100.0, finger: finger)
   }
 
-  for finger in 1..=2 { tab.finger_up(finger: finger) }
+  for finger in each([1, 2], [2, 1]) { tab.finger_up(finger: finger) }
 
-  expect tab.texts(css(".made")) == ["↑"]
+  expect plan(tab) == "B|LFR" and score(tab) == "1 sways, par 5, 12 tangles"
+  tab.finger_down(css("#ring"), 200.0, 200.0)
+  tab.finger_move(css("#ring"), 100.0, 200.0)
+  tab.finger_up()
+  expect plan(tab) == "BL|FR" and score(tab) == "2 sways, par 5, 9 tangles"
 }
 
 test "a drag that began off the stage makes no sway" {
