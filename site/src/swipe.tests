@@ -1,3 +1,4 @@
+import random
 import test_tabs { css }
 import ./playing { open, place, plan, score, sway }
 
@@ -48,6 +49,41 @@ test "two fingers make no sway, whichever lifts first, and the next drag does" {
   tab.finger_move(css("#ring"), 100.0, 200.0)
   tab.finger_up()
   expect plan(tab) == "BL|FR" and score(tab) == "2 sways, par 5, 9 tangles"
+}
+
+// A touch lasts from its first finger's landing until none is left. Fingers land on the stage or
+// beside it, and any drag goes up, since act 1 takes any number of sways back.
+test "of any touches, just those that are one finger's drag on the stage make a sway" {
+  set_time_limit(120s)
+  tab = open("/?act=1")
+  var dice = random.new(each(1, 2, 3)), sways = 0
+  for _ in 0..15 {
+    var down = List<Int>(), landed = 0, is_on_stage = false, has_dragged = false
+    while landed == 0 or not down.is_empty() {
+      step = if down.is_empty() { 0 } else { dice.below(3) }
+      if step == 0 and landed < 4 {
+        landed += 1
+        down.push(landed)
+        is_on_stage = dice.below(4) > 0
+        if is_on_stage {
+          tab.finger_down(css("#ring"), 400.0 + 20.0 * F64(landed), 400.0, finger: landed)
+        } else {
+          tab.finger_down(css(".remark"), 20.0 * F64(landed), 10.0, finger: landed)
+        }
+      } else if step == 1 {
+        finger = down[dice.below(down.size)]
+        tab.finger_move(css("#ring"), 400.0 + 20.0 * F64(finger), 350.0, finger: finger)
+        has_dragged = true
+      } else {
+        tab.finger_up(finger: down.remove(dice.below(down.size)))
+      }
+    }
+
+    if landed == 1 and is_on_stage and has_dragged { sways += 1 }
+    expect plan(tab) == "{"B".repeat(sways)}|"
+  }
+
+  expect sways > 0
 }
 
 test "a drag that began off the stage makes no sway" {
