@@ -37,6 +37,9 @@ It's written in Stet, whose pages are experimental, and it has only been tried i
   and any other solution earns one. Hints and Undo cost nothing, and no act is locked.
 - An encore's number always means the same puzzle, since it's shared and has stars saved under it.
   After encore 65535 comes encore 0.
+- A touch with more than one finger never makes a sway, even if only one is on the stage. The preview
+  goes when the second lands, and no finger sways until all have lifted and a new drag begins. A pinch
+  on the stage zooms the page.
 - In a short window, the page scrolls to the stage when an act or a show begins.
 - The band is silent until you've pressed something, so a link's show may begin without its tune.
 - In the show, the hoops also spin in place before the first sway and after the last. If your device

@@ -12,6 +12,6 @@ canvas {
   height: 100%;
 }
 
-#ring { cursor: grab; touch-action: none; }
+#ring { cursor: grab; touch-action: pinch-zoom; }
 #ring:active { cursor: grabbing; }
 #ring.is-showing { cursor: auto; touch-action: auto; }

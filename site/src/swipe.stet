@@ -1,4 +1,5 @@
 // Dragging on the stage previews a sway, and letting go makes it.
+import browser
 import ./game
 import ./rules/hoop { Direction }
 
@@ -18,7 +19,12 @@ fn direction_of(across: F64, down: F64) -> Direction? {
   if down > 0.0 { :front } else { :back }
 }
 
-// A second finger takes over from the first, so that two can't make two sways.
+// A finger is primary only if no other was down when it landed. Any other, anywhere on the page,
+// calls the drag off. The window hears it after the stage does, so it can't begin one either.
+task watch_for_more_fingers {
+  window.on_pointerdown(event => if not event.is_primary { cancel() })
+}
+
 pub fn start(event: PointerEvent) {
   if event.button != 0 { return }
   @grip = Grip { pointer: event.id, x: event.x, y: event.y }
