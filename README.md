@@ -88,9 +88,14 @@ It's written in Stet, whose pages are experimental, and it has only been tried i
   and nor does picking it in Acts while you're still there.
 - A plan or a best that's damaged is ignored, and costs nothing else.
 - Tabs on different puzzles keep each other's plans. Of two on one puzzle, each goes on with its own
-  plan until it opens the puzzle again, and the one that was changed last is kept.
+  plan until it opens the puzzle again, and the one whose sways were changed last is kept.
+- A tab changes the saved sways only when its player has changed that tab's sways. A step that leaves
+  them as they were, such as Undo, a sway that repeats the one ahead, or R with nothing to restart,
+  saves its marker only if the saved sways are the same as its own. The marker still moves in that tab,
+  and a rainbow reached there still earns its stars and best.
 - If a plan or a best can't be saved, the page says so. The plan lasts until a reload, and is saved at
-  its next change. The best is saved when its rainbow is next reached.
+  its next change. But if only its marker had moved, it gives way to any other sways that are saved
+  meanwhile. The best is saved when its rainbow is next reached.
 
 ### Sending a show
 
@@ -110,7 +115,8 @@ It's written in Stet, whose pages are experimental, and it has only been tried i
 - The page saves under "progress" and "sound", and under keys such as "plan/act-1" and "best/act-1".
   Another page on the same site mustn't use those.
 - A browser has no lock on its storage. If two tabs solve one puzzle within a few milliseconds of each
-  other, the longer solution may be the one that's kept.
+  other, the longer solution may be the one that's kept. If they solve different puzzles within a few
+  milliseconds, one puzzle's stars may be lost.
 
 ## What's proved
 

@@ -19,6 +19,9 @@ pub type Reply = refusal(Mishap) | stopped_short(Mishap) | hint(Hint) | no_show
 
 var attempt = Attempt(Puzzle(:act(1)))
 
+// The plan's sways before the player's step, by which `save` tells whether that changed them.
+var earlier_plan: List<Direction> = []
+
 // The opening number, or a link's show. She performs it in place of the player's routine, which
 // can't be changed meanwhile.
 var watched: Routine? = none
@@ -69,6 +72,7 @@ pub fn begin(billing: Billing, show: Str?) {
   claim never uses Storage.set
 
   @attempt = keeping.load_plan(Puzzle(billing))
+  @earlier_plan = @plan
   recall_best()
   @watched = if show is some(letters) { solution.parse(@puzzle, letters) } else { none }
   set_stage()
@@ -210,7 +214,8 @@ fn save() {
     recall_best()
   }
 
-  keeping.save_plan(@attempt)
+  keeping.save_plan(@attempt, @plan != @earlier_plan)
+  @earlier_plan = @plan
 }
 
 fn save_stars(finished: Attempt) { @saved.change(it => it.record(finished)) }

@@ -8,21 +8,42 @@ import ./rules/progress
 import ./rules/routine { Routine }
 import ./rules/solution
 
+// `has_new_sways` is false if the player has only moved the marker.
+data Unsaved { attempt: Attempt, has_new_sways: Bool }
+
 // The plans that the browser wouldn't take, so that leaving a puzzle doesn't lose them.
-var unsaved = Map<Billing, Attempt>()
+var unsaved = Map<Billing, Unsaved>()
 
 fn plan_key(billing: Billing) -> Text { "plan/{progress.key_of(billing)}" }
 fn best_key(billing: Billing) -> Text { "best/{progress.key_of(billing)}" }
 
 // The plan is empty if none is saved, or if it's damaged.
-pub fn load_plan(puzzle: Puzzle) -> Attempt {
-  if @unsaved.get(puzzle.billing) is some(attempt) { return attempt }
+fn saved_plan(puzzle: Puzzle) -> Attempt {
   text = Storage.get(:local, plan_key(puzzle.billing)) else return Attempt(puzzle)
   draft.resume(puzzle, text) else Attempt(puzzle)
 }
 
-pub fn save_plan(attempt: Attempt) {
+// Only new sways may take the place of other sways, which may be another tab's newer work.
+fn may_replace_saved(attempt: Attempt, has_new_sways: Bool) -> Bool {
+  has_new_sways or saved_plan(attempt.puzzle).plan == attempt.plan
+}
+
+pub fn load_plan(puzzle: Puzzle) -> Attempt {
+  match @unsaved.get(puzzle.billing) {
+    some(own) if may_replace_saved(own.attempt, own.has_new_sways) => own.attempt
+    else => saved_plan(puzzle)
+  }
+}
+
+// `is_edited` says whether the player's last step changed the plan's sways.
+pub fn save_plan(attempt: Attempt, is_edited: Bool) {
   billing = attempt.puzzle.billing
+  has_new_sways = is_edited or (@unsaved.get(billing) is some(own) and own.has_new_sways)
+  if not may_replace_saved(attempt, has_new_sways) {
+    _ = @unsaved.swap_remove(billing)
+    return
+  }
+
   text = if attempt.plan.is_empty() { none } else { some(draft.of(attempt)) }
   if Storage.set(:local, plan_key(billing), text) {
     _ = @unsaved.swap_remove(billing)
@@ -34,7 +55,7 @@ pub fn save_plan(attempt: Attempt) {
     toasts.show("This browser wouldn't keep your plan.", kind: :error)
   }
 
-  @unsaved[billing] = attempt
+  @unsaved[billing] = Unsaved { attempt, has_new_sways }
 }
 
 // Returns none if no best is saved, or if it's damaged.
