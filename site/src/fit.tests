@@ -108,6 +108,25 @@ test "the whole stage is in view whenever an act or a show begins, however far d
   }
 }
 
+fn scroll_stage_away(tab: BrowserTab, window_height: Int) {
+  tab.scroll_by(css(".steps"), 0.0, 1000.0)
+  expect not is_stage_in_view(tab, window_height)
+}
+
+test "a show begins with the whole stage in view after Back, and after a reload" {
+  set_time_limit(120s)
+  tab = open("/?act=10")
+  tab.resize(375, 553)
+  sway(tab, "BLFRB")
+  scroll_stage_away(tab, 553)
+  tab.click("Watch my best")
+  tab.back()
+  expect is_stage_in_view(tab, 553)
+  scroll_stage_away(tab, 553)
+  tab.reload()
+  expect is_stage_in_view(tab, 553)
+}
+
 // Act 1 has the longest tip, act 9 the longest title, and the encore the longest label.
 test "a phone shows the stage, the sways, Undo, Redo, Hint and a plan of eight without scrolling" {
   set_time_limit(120s)
