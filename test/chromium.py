@@ -304,6 +304,35 @@ class BuiltSite(unittest.TestCase):
                 self.assertEqual(self.tab.plan(), f"|{sways}")
                 self.assertNotEqual(self.tab.texts("#remark"), ["Pick a sway to remove."])
 
+    def test_every_move_through_the_history_and_every_reload_brings_the_stage_into_view(self):
+        is_in_view = """(box => box.top >= 0 && box.bottom <= innerHeight)(
+            document.querySelector('#ring').getBoundingClientRect())"""
+
+        def scroll_stage_away():
+            self.tab.evaluate("scrollTo(0, 1000)")
+            self.tab.wait_for_paint()
+            self.assertFalse(self.tab.evaluate(is_in_view))
+
+        # The player's own show, their best, their show again, an act, that act again, and a link's
+        # show in another page.
+        self.tab.visit("/?act=10", 320, 400)
+        self.tab.sway("BLFRB")
+        for link in ["footer a", ".seat a", "a.cue"]:
+            scroll_stage_away()
+            self.tab.evaluate(f"document.querySelector('{link}').click()")
+            self.tab.wait_for_paint()
+        for address in ["/?act=11#again", "/?act=3&show=BFR"]:
+            scroll_stage_away()
+            self.tab.visit(address, 320, 400)
+        for number, steps in enumerate([-1] * 5 + [5, -5] + [1] * 5 + [0, -1, 0, -2, 0, -1, 0]):
+            scroll_stage_away()
+            if steps == 0:
+                self.tab.reload()
+            else:
+                self.tab.go(steps)
+            with self.subTest(move=number):
+                self.assertTrue(self.tab.evaluate(is_in_view))
+
     def test_a_pinch_on_the_chart_enlarges_the_page_and_makes_no_sway(self):
         self.tab.visit("/?act=10", 375, 667, mobile=True)
         self.tab.sway("BLFR")
