@@ -40,7 +40,8 @@ It's written in Stet, whose pages are experimental, and it has only been tried i
 - A touch with more than one finger never makes a sway, even if only one is on the stage. The preview
   goes when the second lands, and no finger sways until all have lifted and a new drag begins. A pinch
   on the stage zooms the page.
-- In a short window, the page scrolls to the stage when an act or a show begins.
+- In a short window, the page scrolls to the stage whenever an act or a show begins, also after Back,
+  Forward or a reload.
 - The band is silent until you've pressed something, so a link's show may begin without its tune.
 - In the show, the hoops also spin in place before the first sway and after the last. If your device
   asks for less motion, they don't, and there's no confetti.

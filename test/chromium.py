@@ -347,6 +347,6 @@ class BuiltSite(unittest.TestCase):
 
 
 if __name__ == "__main__":
-    signal.alarm(120)
+    signal.alarm(240)
     threading.Thread(target=SERVER.serve_forever, daemon=True).start()
     unittest.main()

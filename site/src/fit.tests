@@ -127,6 +127,23 @@ test "a show begins with the whole stage in view after Back, and after a reload"
   expect is_stage_in_view(tab, 553)
 }
 
+test "so it does if the page is now too short to reach the place where it was left" {
+  set_time_limit(120s)
+  tab = open("/?act=1")
+  tab.resize(375, 553)
+  sway(tab, "BBBBBBBBBBBBL")
+  scroll_stage_away(tab, 553)
+  tab.store(:local, "plan/act-1", `{"sways":"L","marker":1}`)
+  if each(false, true) {
+    tab.reload()
+  } else {
+    tab.click("Watch my best")
+    tab.back()
+  }
+
+  expect plan(tab) == "L|" and is_stage_in_view(tab, 553)
+}
+
 // Act 1 has the longest tip, act 9 the longest title, and the encore the longest label.
 test "a phone shows the stage, the sways, Undo, Redo, Hint and a plan of eight without scrolling" {
   set_time_limit(120s)

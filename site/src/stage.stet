@@ -1,5 +1,6 @@
 // The canvas, and the loop that paints it.
 import browser
+import ./address
 import ./game
 import ./motion
 import ./picture/layout { Layout }
@@ -61,8 +62,12 @@ pub fn bring_into_view() { Window.scroll_into_view("ring") }
 
 pub view Stage() {
   task raise_curtain {
-    restart on game.puzzle.billing, game.show_length, game.is_watching
+    restart on game.puzzle.billing, game.show_length, game.is_watching, address.returns
 
+    // After Back, Forward or a reload, Stet scrolls the page to where it was left. If the page is
+    // now too short for that, it tries again at every frame, until it hears the wheel.
+    _ = await Window.next_frame()
+    _ = await window.dispatch_event(browser.Event("wheel"))
     bring_into_view()
   }
 
