@@ -192,6 +192,12 @@ keeping.stet, game.stet and app.stet beside it.
 - The number of tangles, when it isn't zero, and which puzzle is offered next.
 - That a damaged plan is ignored, that damage and other tabs cost nothing else, and what happens when
   storage is full.
+- When a tab may replace the saved plan. Two tabs take 180 drawn steps, and what's saved is checked
+  after each.
+- That only one finger sways, for 45 drawn touches of up to four fingers.
+- That Back and Forward open the puzzle afresh, that they and a reload bring the stage into view, and
+  that a pinch zooms. test/chromium.py tries these on the built site, since a page test's browser never
+  wakes a page that it has kept.
 - That a watcher's keys and drags change nothing on the screen, and the link that's copied.
 - That the animation ends where the rules say, however quickly the player goes.
 - That the show makes each sway on its beat, for generated routines, and holds still for someone who
@@ -217,7 +223,8 @@ views, starting from app.stet.
 It uses Stet's look, icons, dialog, shortcuts, toasts and tooltips. It leaves out these:
 
 - extra/undo, since the plan is already its own history, and keeps its later sways after an edit.
-- extra/gestures, which pans and zooms, where a drag here only picks one of four directions.
+- extra/gestures, which pans and zooms, where a drag here only picks one of four directions, and a
+  pinch is left to the browser.
 - widgets/list_keys, since the arrow keys sway. Tab goes along the row.
 - storage's slots and records, for plans and bests. One slot could lose every puzzle's at once, a
   slot's key can't follow the puzzle, and records arrive only after the page has opened.
