@@ -21,93 +21,97 @@ It's written in Stet, whose pages are experimental, and it has only been tried i
     stet test --scripts   # runs the tests, which need Chromium and Python
     stet release          # writes the site to site/dist
 
-## The rules
+## Rules that must always hold
 
-- A hoop is at one of 15 heights, and leans back, right, front or left.
-- A sway lifts the hoops that lean into it by one, drops those that lean away by one, and leaves the
-  rest level.
-- On every move, a large hoop turns one quarter clockwise, a medium one two, and a small one three.
-- Hoops of one size never pass each other or share a height. Hoops of different sizes may do both.
-- A sway that would bring two of one size together is refused whole, and so is one that would take a
-  hoop off the performer. It isn't a move: nothing turns, it doesn't count, and the page says why.
-- If a sway would go wrong in several ways, the words give the first, and the chart marks every hoop
-  that's at risk.
+- Hoops of one size never pass each other or share a height, and no hoop leaves the performer.
+- However a plan was edited, saved or sent, the hoops are only ever where its made sways lead from
+  that puzzle's start, with none refused and none after a rainbow.
+- A removal takes out only the picked sway and keeps the others in order. Nothing is removed unless
+  the page was waiting for a sway to remove.
+- A puzzle's best always solves it and never gets longer, and playing again never costs a star.
+- Opening a puzzle saves nothing, and watching a link or your best never changes your stars, plans or
+  bests.
+- A tab changes the saved sways only when its player has changed that tab's sways.
+- A touch with more than one finger never makes a sway.
+- An encore's number always means the same puzzle, since it's shared and has stars saved under it.
+
+## The other rules
+
+### Hoops and stars
+
+- A hoop is at one of 15 heights, and leans back, right, front or left. A sway lifts the hoops that
+  lean into it by one, and drops those that lean away by one. Then a large hoop turns one quarter
+  clockwise, a medium one two, and a small one three. Hoops of different sizes may meet and pass.
+- A sway that would crash or lose a hoop is refused whole, so nothing turns and it doesn't count. The
+  page gives the first reason, and the chart marks every hoop that's at risk.
 - In a rainbow, each hoop is strictly higher than the next, from red down to violet. Gaps are fine.
+  A rainbow counts the same whether you reach it by a sway, by moving the marker or by a removal.
 - Par is the fewest sways that make a rainbow. It earns three stars, up to two more sways earn two,
   and any other solution earns one. Hints and Undo cost nothing, and no act is locked.
-- An encore's number always means the same puzzle, since it's shared and has stars saved under it.
-  After encore 65535 comes encore 0.
-- A touch with more than one finger never makes a sway, even if only one is on the stage. The preview
-  goes when the second lands, and no finger sways until all have lifted and a new drag begins. A pinch
-  on the stage zooms the page.
-- In a short window, the page scrolls to the stage whenever an act or a show begins, also after Back,
-  Forward or a reload.
-- The band is silent until you've pressed something, so a link's show may begin without its tune.
-- In the show, the hoops also spin in place before the first sway and after the last. If your device
-  asks for less motion, they don't, and there's no confetti.
+- After act 12 comes encore 1, and after encore 65535 comes encore 0.
 
 ### Editing a plan
 
-- However a plan was edited, saved or sent, the hoops are only ever where its made sways lead from
-  that puzzle's start, with none refused.
-- Sways up to the marker are made, and the rest are ahead. The hoops, score, hints, stars and show go
-  by the made sways alone, so a rainbow that's only ahead earns nothing.
+- Sways up to the marker are made, and the rest are ahead. The score, hints, stars and show go by the
+  made sways alone, so a rainbow that's only ahead earns nothing.
 - Undo and Redo move the marker by one, and picking Start or a sway moves it there, even during your
-  own show. Reaching a rainbow that way counts just as swaying to it does.
+  own show. They never bring back a sway that has left the plan.
 - A new sway replaces the first sway ahead and keeps the later ones. Cut drops the sways ahead, and
-  Restart and Try again empty the plan.
+  Restart and Try again empty the plan without asking.
 - Each sway shows the tangles that it leaves, but the first that would be refused is marked instead.
-  Trying to reach that one gives the reason, and leaves the marker where it was.
-- Sways beyond a refused one, or beyond the first rainbow, are dimmed, and the marker can't go to them.
-
-### Removing a sway
-
-- Remove waits for you to pick a sway, and takes that one out. It can be any in the row, even one
-  that's marked or dimmed, and even during your own show. An empty plan has nothing to wait for.
-- A removal takes out only the picked sway, and keeps the others in their order.
-- Nothing is removed unless the page was waiting for a sway to remove, and one press removes one.
-  A double click on a sway removes it and does nothing more.
-- The marker keeps its place among the sways that are left. Removing a made sway moves the hoops at
-  once, and a rainbow that way counts just as swaying to it does. Removing one that's ahead leaves the
-  hoops alone, and your show goes on.
-- The hoops can only be where the made sways lead, so the marker can't always keep its place. If a
-  made sway would now be refused, the marker stops before it, and the page says why. If a rainbow now
-  comes sooner, the marker stops there, and it counts. The later sways stay in the plan, ahead.
+  Trying to reach that one gives the reason, and leaves the marker where it was. Sways beyond it, or
+  beyond the first rainbow, are dimmed, and the marker can't go to them.
+- Remove waits for you to pick any one sway, even a marked or dimmed one, and even during your own
+  show. An empty plan has nothing to wait for. A double click removes the sway and does nothing more.
+- Removing a sway that's ahead leaves the hoops alone, and your show goes on. Removing a made one moves
+  them at once, and the marker stays after the other made sways as far as it can. It stops at a rainbow
+  that now comes sooner, or before a sway that's now refused, and then the page says why. The later
+  sways stay in the plan, ahead.
 - Remove again, or Escape, stops the waiting and changes nothing else. Swaying, picking Start, Undo,
-  Redo, Cut, Restart, Try again, Hint and leaving the puzzle stop it too, and then do as they always do,
-  even if that's nothing.
-- The shorter plan is kept like any other, and Undo doesn't bring a removed sway back.
+  Redo, Cut, Restart, Try again, Hint and leaving the puzzle stop it too, and then do as they always
+  do, even if that's nothing.
 
 ### What the browser keeps
 
-- It keeps your best stars, whether the sound is on, and each puzzle's plan, marker and best.
-- A puzzle's best is its shortest solution, and the earlier on a tie. It always solves the puzzle, and
-  never gets longer. Stars from before bests were kept have none until the puzzle is solved again.
-- Opening a puzzle saves nothing. If its marker was left at a rainbow, the show begins again.
+- It keeps your most stars, plan, marker and best for each puzzle, and whether the sound is on.
+- A puzzle's best is its shortest solution, and the earlier on a tie. Stars from before bests were
+  kept have none until the puzzle is solved again.
 - However you come back to a puzzle, it opens with the plan that was last kept, and isn't waiting to
-  remove a sway. Back and Forward open it just as Acts does. Switching between tabs doesn't reopen it,
-  and nor does picking it in Acts while you're still there.
+  remove a sway. If its marker was left at a rainbow, the show begins again.
+- Back and Forward reopen a puzzle, even between two of its own addresses, such as `?act=3` and
+  `?act=3#top`. Switching between tabs doesn't, and nor does picking it in Acts while you're there.
 - A plan or a best that's damaged is ignored, and costs nothing else.
 - Tabs on different puzzles keep each other's plans. Of two on one puzzle, each goes on with its own
   plan until it opens the puzzle again, and the one whose sways were changed last is kept.
-- A tab changes the saved sways only when its player has changed that tab's sways. A step that leaves
-  them as they were, such as Undo, a sway that repeats the one ahead, or R with nothing to restart,
-  saves its marker only if the saved sways are the same as its own. The marker still moves in that tab,
-  and a rainbow reached there still earns its stars and best.
-- If a plan or a best can't be saved, the page says so. The plan lasts until a reload, and is saved at
-  its next change. But if only its marker had moved, it gives way to any other sways that are saved
-  meanwhile. The best is saved when its rainbow is next reached.
+- A step that leaves the sways as they were, such as Undo, a sway that repeats the one ahead, or the R
+  key with nothing to restart, saves its marker only if the saved sways are the same as its own. The
+  marker still moves in that tab, and a rainbow there still earns its stars and best.
+- If a plan or a best can't be saved, the page says so. The best is saved when its rainbow is next
+  reached. The plan lasts until a reload, and is saved at its next change. But a marker that failed to
+  save, with no new sways, gives way to any other sways that are saved meanwhile.
 
-### Sending a show
+### Shows and addresses
 
 - A show's link is its puzzle's address, with `&show=` and a capital B, R, F or L for each made sway.
-  "Watch my best" is such a link.
-- A visitor only watches. Watching a link or your best never changes your stars, plans or bests.
+  "Watch my best" is such a link. A visitor only watches.
 - If the letters are missing or unknown, a sway is refused, or the first rainbow isn't at the last
   sway, the page says that the show can't be performed, and opens the puzzle as usual.
-- An address with an act, an encore or a show, but no real puzzle, says so on the welcome.
+- An address with an act, an encore or a show, but no real puzzle, says so on the welcome. If it has
+  both an act's number and an encore's, the act's decides.
+- In the show, the hoops also spin in place before the first sway and after the last. If your device
+  asks for less motion, they don't, and there's no confetti.
+- The band is silent until you've pressed something, so a link's show may begin without its tune.
 
-### Limits
+### Touch and small screens
+
+- A drag sways once it's 24 pixels long, in the direction that it mostly goes.
+- A second finger anywhere on the page calls a drag off and takes its preview away. No finger sways
+  until all have lifted and a new drag begins, but keys, a mouse and a pen still do. A pinch on the
+  stage zooms the page.
+- In a short window, the page scrolls to the stage whenever an act or a show begins, also after Back,
+  Forward or a reload.
+
+## Limits
 
 - One damaged entry makes all the saved stars count as none. The next save moves the old text to the
   key "progress.unread".
