@@ -1,6 +1,6 @@
 import test_tabs { css }
 import ./looking { expect_beads }
-import ./playing { open }
+import ./playing { open, sway }
 
 with test_tabs
 
@@ -19,8 +19,7 @@ test "a number past the last encore doesn't wrap round to another" {
 
 test "an encore's stars are saved under its number, and it leads to the next" {
   tab = open("/?encore=1234")
-  for key in "up down left up down down".words() { tab.press(key) }
-
+  sway(tab, "BFLBFF")
   expect tab.stored(:local, "progress") == `{"best":{"encore-1234":3}}`
   tab.click("On to Encore 1235")
   expect tab.address() == "/?encore=1235"

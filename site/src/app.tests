@@ -1,6 +1,6 @@
 import test_tabs { css, role, wait }
 import ./looking { expect_beads }
-import ./playing { open, score }
+import ./playing { open, plan, score, sway }
 
 with test_tabs
 
@@ -60,11 +60,10 @@ test "a sway that would drop a hoop is refused" {
 
 test "a sway that would send a hoop flying is refused, and names that hoop" {
   tab = open("/?act=12")
-  for key in ["right", "down", "left", "up"] { tab.press(key) }
-
+  sway(tab, "RFLB")
   expect tab.texts(css("#forecast-back")) == ["Would fly off"]
   expect tab.texts(role(:status)) == ["That would send orange 2 flying off her fingertips."]
-  expect tab.texts(css(".made")) == ["→", "↓", "←"]
+  expect plan(tab) == "RFL|"
 }
 
 test "the keys sway, undo and restart, and a held arrow sways once" {
@@ -73,9 +72,9 @@ test "the keys sway, undo and restart, and a held arrow sways once" {
   tab.key_down("up")
   tab.key_repeat("up")
   tab.key_up("up")
-  for key in ["left", "down", "right", "up", "z"] { tab.press(key) }
-
-  expect tab.texts(css(".made")) == ["↑", "←", "↓", "→"]
+  sway(tab, "LFRB")
+  tab.press("z")
+  expect plan(tab) == "BLFR|B"
   expect tab.texts(css(".over-par")) == ["↓", "→"]
   tab.press("r")
   expect_beads(tab, "S>6 Lv5 M<7")
@@ -83,8 +82,7 @@ test "the keys sway, undo and restart, and a held arrow sways once" {
 
 test "a stray key doesn't spoil a rainbow" {
   tab = open("/?act=1")
-  tab.press("left")
-  tab.press("up")
+  sway(tab, "LB")
   expect score(tab) == "1 sways, par 1, 0 tangles"
 }
 
@@ -100,8 +98,7 @@ test "a hint names the next sway, or says how far to go back" {
   tab.click("Hint")
   expect tab.texts(role(:status)) == ["Sway back. The rainbow is 5 sways away."]
   expect tab.name_of(css(".hinted")) == "Sway back"
-  for key in ["up", "right"] { tab.press(key) }
-
+  sway(tab, "BR")
   expect tab.count(css(".hinted")) == 0
   tab.press("h")
   expect tab.texts(role(:status)) == ["Undo 1 sway, and you'll be back on course for par."]
@@ -109,8 +106,7 @@ test "a hint names the next sway, or says how far to go back" {
 
 test "a dead end is pointed out" {
   tab = open("/?act=11")
-  for key in ["up", "down", "up", "up"] { tab.press(key) }
-
+  sway(tab, "BFBB")
   expect tab.count(css(".refused")) == 4
   expect tab.has_text(role(:status), "no sway is safe")
 }
@@ -134,26 +130,25 @@ test "the stage and all four sways fit on the screen together" {
 
 // These came from a separate search, when the acts were chosen.
 const solutions: List<Text> = [
-  "left",
-  "right left",
-  "up right right",
-  "up down right",
-  "up right left down",
-  "up left right right",
-  "down right up up down",
-  "right down up up right",
-  "up left right up up left",
-  "up left down right up",
-  "up left down down up left down",
-  "up down right up left down right left",
+  "L",
+  "RL",
+  "BRR",
+  "BFR",
+  "BRLF",
+  "BLRR",
+  "FRBBF",
+  "RFBBR",
+  "BLRBBL",
+  "BLFRB",
+  "BLFFBLF",
+  "BFRBLFRL",
 ]
 
 test "the whole evening can be played through, for every star" {
   set_time_limit(120s)
   tab = open("/?act=1")
   for solution in solutions {
-    for key in solution.words() { tab.press(key) }
-
+    sway(tab, solution)
     tab.click(css(".cue"))
   }
 
@@ -164,12 +159,12 @@ test "the whole evening can be played through, for every star" {
 
 test "the keys still work after the button that was clicked is disabled or gone" {
   tab = open("/?act=1")
-  tab.press("up")
+  sway(tab, "B")
   tab.click("Undo")
-  tab.press("left")
+  sway(tab, "L")
   tab.click("Try again")
-  tab.press("down")
-  expect tab.texts(css(".made")) == ["↓"]
+  sway(tab, "F")
+  expect plan(tab) == "F|"
 }
 
 test "nothing breaks under random use" {

@@ -1,5 +1,5 @@
 import test_tabs { wait }
-import ./playing { open }
+import ./playing { open, sway }
 
 data Listener { pitches: List<Int> = [] }
 
@@ -9,7 +9,7 @@ Listener is Speaker {
 
 test "a climbing hoop chimes over the bass" with test_tabs, Speaker = Listener {} {
   tab = open("/?act=1")
-  tab.press("left")
+  sway(tab, "L")
   expect Speaker.pitches == [-12, 19]
 }
 
@@ -19,7 +19,7 @@ test "the sound stays off after a reload, through a whole show"
   tab.click("Sound")
   tab.reload()
   expect tab.attribute("Sound", "aria-pressed") == "false"
-  tab.press("left")
+  sway(tab, "L")
   wait(5s)
   expect Speaker.pitches.is_empty()
 }
@@ -32,14 +32,14 @@ test "the opening number is silent" with test_tabs, Speaker = Listener {} {
 
 test "a show ends with a fanfare, and then the band stops" with test_tabs, Speaker = Listener {} {
   tab = open("/?act=1")
-  tab.press("left")
+  sway(tab, "L")
   wait(7s)
   expect Speaker.pitches.last() == 24 and Speaker.pitches.count(pitch => pitch == 24) == 1
 }
 
 test "the show plays the tune of the sways that were made" with test_tabs, Speaker = Listener {} {
   tab = open("/?act=2")
-  for key in ["right", "left"] { tab.press(key) }
+  sway(tab, "RL")
 
   // The first sway lifts a hoop to height 7, and the second lifts one to 6.
   expect Speaker.pitches == [-12, 16, -17, 14]

@@ -13,15 +13,13 @@ test "the stage still shows on a laptop that's zoomed to 300%" {
 test "a small phone has room for the buttons after an encore" {
   tab = open("/?encore=1234")
   tab.resize(320, 640)
-  for key in "up down left up down down".words() { tab.press(key) }
-
+  sway(tab, "BFLBFF")
   expect not tab.overflows_horizontally(css(".panel"))
 }
 
 test "a forecast has room for the numbers of ten hoops" {
   tab = open("/?act=10")
-  for key in ["up", "up"] { tab.press(key) }
-
+  sway(tab, "BB")
   expect tab.count(css("#forecast-back .climbing .dot")) == 10
   expect not tab.overflows_horizontally(css(".dot"))
 }
@@ -41,16 +39,15 @@ fn in_every_window(tab: BrowserTab, check: fn(F64)) {
 
 test "every screen has a whole stage, and nothing too wide, in every window" {
   set_time_limit(120s)
-  (address, keys) = each(
+  (address, sways) = each(
     ("/", ""),
     ("/?act=9", ""),
-    ("/?encore=1234", "up down left up down down"),
+    ("/?encore=1234", "BFLBFF"),
     ("/?encore=1&show=LFBLLF", ""),
     ("/?act=13", ""),
   )
   tab = open(address)
-  for key in keys.words() { tab.press(key) }
-
+  sway(tab, sways)
   in_every_window(tab, height => {
     stage = tab.bounding_box(css("#ring"))
     expect stage.width >= 200.0 and 200.0 <= stage.height < height
@@ -84,7 +81,7 @@ test "a forecast shows each number whole, however the hoops divide" {
 test "a rainbow doesn't scroll the show off a short phone's screen" {
   tab = open("/?act=1")
   tab.resize(375, 553)
-  tab.press("left")
+  sway(tab, "L")
   wait(1s)
   expect tab.bounding_box(css("#ring")).y >= 0.0
 }

@@ -29,6 +29,7 @@ test "each button's word, arrow and place agree with the sway that it makes" {
     down = button.y + button.height / 2.0 - (pad.y + pad.height / 2.0)
     expect (side_of(across), side_of(down)) == look.side
 
+    // `playing.plan` turns the row's arrows into letters, so this reads the arrow itself.
     tab.click(name)
     expect tab.texts(css(".made")) == [look.step]
     tab.click("Undo")

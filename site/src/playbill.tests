@@ -1,5 +1,5 @@
 import test_tabs { BrowserTab, css, role }
-import ./playing { open, score }
+import ./playing { open, plan, score, sway }
 
 with test_tabs
 
@@ -9,7 +9,7 @@ fn stars_shown(tab: BrowserTab, number: Int) -> Text {
 
 test "an act or an encore can be picked from the playbill" {
   tab = open("/?act=2")
-  tab.press("up")
+  sway(tab, "B")
   tab.click("Acts")
   tab.click(css(".ticket", showing: "The Full Dozen"))
   expect tab.count(role(:dialog)) == 0
@@ -22,19 +22,18 @@ test "an act or an encore can be picked from the playbill" {
 test "the arrow keys don't sway behind the playbill" {
   tab = open("/?act=2")
   tab.click("Acts")
-  tab.press("up")
+  sway(tab, "B")
   tab.press("escape")
-  tab.press("right")
-  expect tab.texts(css(".made")) == ["→"]
+  sway(tab, "R")
+  expect plan(tab) == "R|"
 }
 
 test "the best stars are kept through a worse try and a reload" {
   tab = open("/?act=1")
-  tab.press("left")
+  sway(tab, "L")
   expect tab.name_of(css(".award .stars")) == "3 of 3 stars"
   tab.click("Try again")
-  for key in ["up", "left", "right"] { tab.press(key) }
-
+  sway(tab, "BLR")
   expect tab.texts(role(:status)) == ["A rainbow in 3 sways! It can be done in 1."]
   expect tab.name_of(css(".award .stars")) == "2 of 3 stars"
   tab.reload()
@@ -44,21 +43,24 @@ test "the best stars are kept through a worse try and a reload" {
 
 test "stars are saved only at a rainbow, and under the puzzle that's being played" {
   tab = open("/?act=2")
-  tab.press("right")
+  sway(tab, "R")
   tab.click("Acts")
   tab.click(css(".ticket", showing: "Trading Places"))
-  for _ in 0..4 { tab.press("up") }
-
+  sway(tab, "BBBB")
   expect tab.stored(:local, "progress") is none
-  tab.press("left")
+  sway(tab, "L")
   expect tab.name_of(css(".award .stars")) == "1 of 3 stars"
   expect tab.stored(:local, "progress") == `{"best":{"act-1":1}}`
 }
 
 test "hints, Undo, Restart and refused sways cost no stars" {
   tab = open("/?act=3")
-  for key in ["up", "r", "right", "h", "up", "z", "up", "h", "right", "right"] { tab.press(key) }
+  for (sways, key) in [("B", "r"), ("R", "h"), ("B", "z"), ("B", "h")] {
+    sway(tab, sways)
+    tab.press(key)
+  }
 
+  sway(tab, "RR")
   expect tab.stored(:local, "progress") == `{"best":{"act-3":3}}`
 }
 
@@ -67,8 +69,7 @@ test "stars that were saved earlier are read, and new ones are saved beside them
   tab = open("/?act=2")
   tab.store(:local, "progress", `{"best":{"act-1":1,"act-12":2,"encore-1":3}}`)
   tab.reload()
-  for key in ["right", "left"] { tab.press(key) }
-
+  sway(tab, "RL")
   expect tab.stored(:local, "progress") == `{"best":{"act-1":1,"act-12":2,"encore-1":3,"act-2":3}}`
   tab.click("Acts")
   for (number, stars) in [(1, 1), (2, 3), (3, 0), (12, 2)] {
@@ -81,9 +82,9 @@ test "stars that were saved earlier are read, and new ones are saved beside them
 
 test "two tabs that play at once keep each other's stars" {
   (first, second) = (open("/?act=1"), open("/?act=2"))
-  second.press("right")
-  first.press("left")
-  second.press("left")
+  sway(second, "R")
+  sway(first, "L")
+  sway(second, "L")
   first.click("Acts")
   expect first.is_visible("6 of 36 stars")
 }
@@ -91,13 +92,13 @@ test "two tabs that play at once keep each other's stars" {
 test "a tab that slept through another's save keeps those stars" {
   tab = open("/?act=1")
   tab.store(:local, "progress", `{"best":{"act-2":3}}`, is_heard: false)
-  tab.press("left")
+  sway(tab, "L")
   expect tab.stored(:local, "progress") == `{"best":{"act-2":3,"act-1":3}}`
 }
 
 test "switching the sound leaves the saved stars alone" {
   tab = open("/?act=1")
-  tab.press("left")
+  sway(tab, "L")
   for _ in 0..2 {
     tab.click("Sound")
     expect tab.stored(:local, "progress") == `{"best":{"act-1":3}}`
@@ -107,11 +108,11 @@ test "switching the sound leaves the saved stars alone" {
 test "stars that can't be saved are reported, and go with the next save" {
   tab = open("/?act=1")
   tab.set_storage_full(true)
-  tab.press("left")
+  sway(tab, "L")
   expect tab.has_text(role(:alert), "couldn't be saved")
   tab.set_storage_full(false)
-  for key in ["enter", "right", "left"] { tab.press(key) }
-
+  tab.press("enter")
+  sway(tab, "RL")
   expect tab.stored(:local, "progress") == `{"best":{"act-1":3,"act-2":3}}`
 }
 

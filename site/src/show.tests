@@ -1,7 +1,7 @@
 import test_tabs { BrowserTab, becomes_true, css, role, wait }
 import ./looking { color_at, expect_beads, has_beads_at, layout_of }
 import ./picture/layout { y_of }
-import ./playing { open, score }
+import ./playing { open, score, sway }
 import ./rainbow { Hue }
 import ./rules/hoop { Direction }
 import ./rules/notation { pose_of }
@@ -74,7 +74,9 @@ test "the canvas shows each pose as its sway comes up, without those that were u
     with test_tabs {
   set_time_limit(120s)
   tab = open("/?act=2")
-  for key in "down z up left up down right".words() { tab.press(key) }
+  sway(tab, "F")
+  tab.press("z")
+  sway(tab, "BLBFR")
 
   // At this rate, a frame comes in the first eighth of each beat.
   wait(2.4s)
@@ -98,8 +100,7 @@ test "the canvas shows each pose as its sway comes up, without those that were u
 
 test "a solved routine is performed in order, and again on request" with test_tabs {
   tab = open("/?act=2")
-  for key in ["right", "left"] { tab.press(key) }
-
+  sway(tab, "RL")
   expect tab.texts(role(:status)) == ["A rainbow in 2 sways! It can't be done in fewer."]
   for _ in 0..2 {
     expect becomes_true(5s, () => tab.texts(css(".performing")) == ["→"])
@@ -114,8 +115,7 @@ test "trying again stops the show at any point" with test_tabs {
   set_time_limit(120s)
   tab = open("/?act=2")
   for delay in [0s, 2s, 3s, 7s] {
-    for key in ["right", "left"] { tab.press(key) }
-
+    sway(tab, "RL")
     wait(delay)
     tab.click("Try again")
     expect_beads(tab, "S>6 Lv5 M<7")
@@ -124,7 +124,7 @@ test "trying again stops the show at any point" with test_tabs {
 
 test "Enter goes on to the next act, and the browser's Back returns" with test_tabs {
   tab = open("/?act=1")
-  tab.press("left")
+  sway(tab, "L")
   wait(2s)
   tab.press("enter")
   expect tab.address() == "/?act=2"
@@ -137,8 +137,7 @@ test "the finale flies the rainbow, which is still for someone who wants less mo
     with test_tabs {
   tab = open("/?act=2")
   tab.set_reduced_motion(true)
-  for key in ["right", "left"] { tab.press(key) }
-
+  sway(tab, "RL")
   wait(6s)
   places = layout_of(tab)
   column = List.filled_by(20, i => color_at(tab, places, 800.0, y_of(8.5) + 10.0 * F64(i)))
@@ -177,7 +176,7 @@ test "the finale has confetti, but not for someone who wants less motion" with t
   is_calm = each(false, true)
   tab = open("/?act=1")
   tab.set_reduced_motion(is_calm)
-  tab.press("left")
+  sway(tab, "L")
   wait(5s)
   expect has_confetti(tab) == not is_calm
 }
@@ -192,7 +191,7 @@ test "it's the device's setting that stills the hoops in the finale" with test_t
   is_calm = each(false, true)
   tab = open("/?act=1")
   tab.set_reduced_motion(is_calm)
-  tab.press("left")
+  sway(tab, "L")
   wait(5s)
   earlier = across_hoop(tab, 7.0)
   wait(400ms)
@@ -201,7 +200,7 @@ test "it's the device's setting that stills the hoops in the finale" with test_t
 
 test "her hips are painted where the sway takes them" with test_tabs {
   tab = open("/?act=1")
-  tab.press("left")
+  sway(tab, "L")
   wait(2.8s)
   tab.set_frame_rate(25)
   expect becomes_true(2s, () => tab.count(css(".performing")) == 1)

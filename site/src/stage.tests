@@ -1,7 +1,7 @@
 import test_tabs { BrowserTab, css, wait }
 import ./looking { color_at, layout_of }
 import ./picture/layout { y_of }
-import ./playing { open }
+import ./playing { open, sway }
 import ./rules/hoop { HoopSize }
 
 with test_tabs
@@ -30,7 +30,7 @@ test "pointing at a sway marks the hoops that it would move" {
 test "a refused sway marks the hoops that would crash, for a moment" {
   tab = open("/?act=3")
   for height in [6.0, 7.0] {
-    tab.press("right")
+    sway(tab, "R")
     expect cue(tab, :small, height) == "at risk"
   }
 
@@ -40,7 +40,7 @@ test "a refused sway marks the hoops that would crash, for a moment" {
 
 test "a sway that would lose two hoops marks them both" {
   tab = open("/?act=10")
-  tab.press("left")
+  sway(tab, "L")
   wait(1s)
   tab.hover("Sway back")
 

@@ -13,7 +13,7 @@ test "a drag sways the way that it mostly goes" {
     tab.pointer_up()
   }
 
-  expect tab.texts(css(".made")) == ["↑", "←", "↓", "→"]
+  expect plan(tab) == "BLFR|"
 }
 
 test "a drag that's brought back or interrupted makes no sway" {
@@ -25,7 +25,7 @@ test "a drag that's brought back or interrupted makes no sway" {
   tab.finger_down(css("#ring"), 300.0, 300.0)
   tab.finger_move(css("#ring"), 400.0, 300.0)
   tab.cancel_touch()
-  expect tab.count(css(".made")) == 0
+  expect plan(tab) == "|"
 }
 
 test "two fingers make no sway, whichever lifts first, and the next drag does" {
@@ -92,7 +92,7 @@ test "a drag that began off the stage makes no sway" {
   tab.pointer_down()
   tab.point_at(css("#ring"), 300.0, 300.0)
   tab.pointer_up()
-  expect tab.count(css(".made")) == 0
+  expect plan(tab) == "|"
 }
 
 test "a drag doesn't carry over to another puzzle" {
@@ -103,5 +103,5 @@ test "a drag doesn't carry over to another puzzle" {
   tab.finger_move(css("#ring"), 400.0, 300.0)
   tab.back()
   tab.finger_up()
-  expect tab.count(css(".made")) == 0
+  expect plan(tab) == "|"
 }

@@ -1,6 +1,6 @@
 import test_tabs { css, role, wait }
 import ./looking { has_beads_at }
-import ./playing { open, score }
+import ./playing { open, plan, score, sway }
 
 with test_tabs
 
@@ -8,7 +8,7 @@ test "a newcomer starts at the first act, and comes back to the next" {
   tab = open("/")
   tab.click("Step into the ring")
   expect score(tab) == "0 sways, par 1, 1 tangles"
-  tab.press("left")
+  sway(tab, "L")
   tab.visit("/")
   tab.click("Carry on with Act 2")
   expect score(tab) == "0 sways, par 2, 2 tangles"
@@ -37,7 +37,7 @@ test "going back to the opening number earns nothing for the act that was left" 
   opening = tab.name_of(css("#ring"))
   tab.click("Step into the ring")
   tab.back()
-  tab.press("left")
+  sway(tab, "L")
   expect tab.name_of(css("#ring")) == opening
   tab.forward()
   expect score(tab) == "0 sways, par 1, 1 tangles"
@@ -73,11 +73,11 @@ test "saved stars that can't be read count as none" {
 
 test "the help lists the keys, and leaves the act as it was" {
   tab = open("/?act=2")
-  tab.press("right")
+  sway(tab, "R")
   tab.click("How to play")
   expect tab.has_text(role(:dialog), "Sway front")
   tab.click("Close")
-  expect tab.texts(css(".made")) == ["→"]
+  expect plan(tab) == "R|"
 }
 
 test "the help explains editing, keeping and sending" {
