@@ -1,6 +1,6 @@
 // Whether the page fits its window.
 import test_tabs { BrowserTab, css, wait }
-import ./playing { open, place, plan, sway }
+import ./playing { click_twice, open, place, plan, sway }
 
 with test_tabs
 
@@ -198,12 +198,7 @@ test "a double click that reaches a rainbow by Redo or by picking doesn't skip t
   sway(tab, "RL")
   for target in ["Redo", place(2)] {
     tab.press("z")
-    tab.hover(target)
-    for _ in 0..2 {
-      tab.pointer_down()
-      tab.pointer_up()
-    }
-
+    click_twice(tab, target)
     expect tab.address() == "/?act=2" and plan(tab) == "RL|"
   }
 }
@@ -216,11 +211,6 @@ test "a double click on Try it yourself doesn't edit the visitor's own plan" {
   sway(tab, "BB")
   tab.press("z")
   tab.visit("/?act=2&show=RL")
-  tab.hover("Try it yourself")
-  for _ in 0..2 {
-    tab.pointer_down()
-    tab.pointer_up()
-  }
-
+  click_twice(tab, "Try it yourself")
   expect plan(tab) == "B|B"
 }

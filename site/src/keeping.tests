@@ -1,7 +1,7 @@
 // What the browser keeps of a routine.
-import test_tabs { BrowserTab, becomes_true, css }
+import test_tabs { BrowserTab, css }
 import ./looking { expect_beads }
-import ./playing { everything_saved, open, plan, score, sway, tangles }
+import ./playing { everything_saved, open, performs, performs_sway, plan, score, sway, tangles }
 
 with test_tabs
 
@@ -49,7 +49,7 @@ test "a plan that was left at a rainbow is performed again, and opening it saves
   tab = open("/?act=1")
   tab.store(:local, "plan/act-1", `{"sways":"LB","marker":1}`)
   tab.reload()
-  expect becomes_true(5s, () => tab.texts(css(".performing")) == ["←"])
+  expect performs(tab, "L", 5s)
   expect tab.stored_keys(:local) == ["plan/act-1"]
 }
 
@@ -133,10 +133,7 @@ test "the best is the shortest solution and the earlier of a tie, and watching i
   tab.reload()
   saved = everything_saved(tab)
   tab.click("Watch my best")
-  for arrow in ["↑", "↓", "→"] {
-    expect becomes_true(4s, () => tab.texts(css(".performing")) == [arrow])
-  }
-
+  expect performs(tab, "BFR", 4s)
   tab.click("Try it yourself")
   expect plan(tab) == "L|" and everything_saved(tab) == saved
   expect tab.stored(:local, "progress") == `{"best":{"act-3":3}}`
@@ -157,7 +154,7 @@ test "watching a shorter show than my best doesn't make it mine" {
   sway(tab, "BRBBB")
   saved = everything_saved(tab)
   tab.visit("/?act=3&show=BFR")
-  expect becomes_true(5s, () => tab.count(css(".performing:nth-child(3)")) == 1)
+  expect performs_sway(tab, 3, 5s)
   tab.click("Try it yourself")
   expect best(tab) == "?act=3&show=BRBBB" and everything_saved(tab) == saved
 }

@@ -1,5 +1,5 @@
 import test_tabs { BrowserTab, css, role }
-import ./playing { open, plan, score, sway }
+import ./playing { click_twice, open, plan, score, sway }
 
 with test_tabs
 
@@ -119,11 +119,6 @@ test "stars that can't be saved are reported, and go with the next save" {
 test "a double click on the last sway doesn't press what takes its place" {
   tab = open("/?act=1")
   tab.resize(each(390, 1280), 800)
-  tab.hover("Sway left")
-  for _ in 0..2 {
-    tab.pointer_down()
-    tab.pointer_up()
-  }
-
+  click_twice(tab, "Sway left")
   expect score(tab) == "1 sways, par 1, 0 tangles"
 }

@@ -1,5 +1,5 @@
 // Steps that the page tests share.
-import test_tabs { BrowserTab, css, open_tab }
+import test_tabs { BrowserTab, becomes_true, css, open_tab }
 
 // Every frame has to be painted, so a low frame rate keeps the tests quick.
 pub fn open(address: Str) -> BrowserTab {
@@ -26,13 +26,40 @@ pub fn sway(tab: BrowserTab, letters: Str) {
   for letter in letters.bytes { tab.press(key_for(letter)) }
 }
 
+// A double click that Stet doesn't catch. After `double_click` it drops a second half that lands on
+// another control, so a test would pass wherever the controls were.
+pub fn click_twice(tab: BrowserTab, target: Str) {
+  tab.hover(target)
+  for _ in 0..2 {
+    tab.pointer_down()
+    tab.pointer_up()
+  }
+}
+
 // The button for the plan's sway of this number, where 0 is Start.
 pub fn place(number: Int) -> Text { css(".steps li:nth-child({number + 1}) button") }
 
-// The row's sways, with a bar between those that look made and those that look ahead, as in "BL|F".
-pub fn plan(tab: BrowserTab) -> Text {
-  arrows = "{tab.texts(css(".made")).join("")}|{tab.texts(css(".ahead")).join("")}"
+// The letters of the row's sways that match this selector.
+fn sways_in(tab: BrowserTab, selector: Str) -> Text {
+  arrows = tab.texts(css(selector)).join("")
   arrows.replace("↑", "B").replace("→", "R").replace("↓", "F").replace("←", "L")
+}
+
+// The row's sways, with a bar between those that look made and those that look ahead, as in "BL|F".
+pub fn plan(tab: BrowserTab) -> Text { "{sways_in(tab, ".made")}|{sways_in(tab, ".ahead")}" }
+
+// Waits for the show to come to each of these sways in turn, and gives each one `patience`.
+pub fn performs(tab: BrowserTab, letters: Str, patience: Duration) -> Bool {
+  letters.bytes.all(letter => {
+    becomes_true(patience, () => sways_in(tab, ".performing") == "{Char(letter)}")
+  })
+}
+
+// Waits for the show to come to the sway of this number, which tells two like sways apart. The
+// player's own row begins with Start, and a watcher's doesn't.
+pub fn performs_sway(tab: BrowserTab, number: Int, patience: Duration) -> Bool {
+  sway_now = css("li:nth-child({number + 1}) .performing, li:nth-child({number}).performing")
+  becomes_true(patience, () => tab.count(sway_now) == 1)
 }
 
 // What's under each sway in the row: its tangles, "x" if it's marked, or "-" if it's dimmed.

@@ -1,7 +1,9 @@
 // Taking one sway out of a plan. The first seven tests are the ticket's cases.
-import test_tabs { BrowserTab, becomes_true, css, role, wait }
+import test_tabs { BrowserTab, css, role, wait }
 import ./looking { has_beads_at }
-import ./playing { copied_link, everything_saved, open, place, plan, score, sway, tangles }
+import ./playing {
+  copied_link, everything_saved, open, performs, place, plan, score, sway, tangles,
+}
 
 with test_tabs
 
@@ -16,12 +18,6 @@ fn is_waiting(tab: BrowserTab) -> Bool {
   expect tab.attribute("Remove", "aria-pressed") == "{says_so}"
   expect (tab.count(css(".steps.removing")) == 1) == says_so
   says_so
-}
-
-fn performs(tab: BrowserTab, arrows: Str) -> Bool {
-  arrows.words()
-    .list()
-    .all(arrow => becomes_true(6s, () => tab.texts(css(".performing")) == [arrow]))
 }
 
 test "a stray sway is taken out, and the shorter plan is kept" {
@@ -44,10 +40,10 @@ test "a removal that leaves a rainbow counts just as swaying to it does" {
   remove(tab, 2)
   expect tab.texts(role(:status)) == ["A rainbow in 5 sways! It can't be done in fewer."]
   expect tab.stored(:local, "progress") == `{"best":{"act-10":3}}`
-  expect performs(tab, "↑ ← ↓ → ↑")
+  expect performs(tab, "BLFRB", 6s)
   expect copied_link(tab).ends_with("/?act=10&show=BLFRB")
   tab.click("Watch my best")
-  expect plan(tab) == "BLFRB|" and performs(tab, "↑ ← ↓ → ↑")
+  expect plan(tab) == "BLFRB|" and performs(tab, "BLFRB", 6s)
 }
 
 test "removing a sway ahead leaves the hoops alone, and earns nothing" {
@@ -109,16 +105,16 @@ test "removing a sway stops the player's own show, but costs no stars and no bes
   set_time_limit(120s)
   tab = open("/?act=2")
   sway(tab, "RL")
-  expect performs(tab, "→")
+  expect performs(tab, "R", 6s)
   remove(tab, 2)
   expect plan(tab) == "R|" and score(tab) == "1 sways, par 2, 1 tangles"
-  expect not becomes_true(4s, () => tab.count(css(".performing")) > 0)
+  expect not performs(tab, "R", 4s)
   remove(tab, 1)
   expect plan(tab) == "|" and score(tab) == "0 sways, par 2, 2 tangles"
   expect tab.is_disabled("Remove")
   expect tab.stored(:local, "progress") == `{"best":{"act-2":3}}`
   tab.click("Watch my best")
-  expect plan(tab) == "RL|" and performs(tab, "→ ←")
+  expect plan(tab) == "RL|" and performs(tab, "RL", 6s)
 }
 
 test "the marker stops before a made sway that would now be refused, and the page says why" {
@@ -163,7 +159,7 @@ test "removing a sway beyond a rainbow doesn't interrupt the show" {
   wait(2.6s)
   remove(tab, 2)
   expect plan(tab) == "L|"
-  expect becomes_true(1.4s, () => tab.count(css(".performing")) == 1)
+  expect performs(tab, "L", 1.4s)
 }
 
 test "Remove again, or Escape, stops the waiting and changes nothing else" {
@@ -256,7 +252,7 @@ test "a removal from one rainbow to another begins the new show, in view, and ke
   tab = open("/?act=1")
   tab.resize(375, 553)
   sway(tab, "BLBBL")
-  expect tab.stored(:local, "progress") == `{"best":{"act-1":1}}` and performs(tab, "↑")
+  expect tab.stored(:local, "progress") == `{"best":{"act-1":1}}` and performs(tab, "B", 6s)
   tab.click("Remove")
   expect tab.bounding_box(css("#ring")).y < 0.0
   tab.click(place(1))
@@ -264,7 +260,7 @@ test "a removal from one rainbow to another begins the new show, in view, and ke
   expect plan(tab) == "L|BBL" and tab.count(css(".performing")) == 0
   expect tab.bounding_box(css("#ring")).y >= 0.0
   expect tab.stored(:local, "progress") == `{"best":{"act-1":3}}`
-  expect tab.stored(:local, "best/act-1") == "L" and performs(tab, "←")
+  expect tab.stored(:local, "best/act-1") == "L" and performs(tab, "L", 6s)
 }
 
 test "a double click removes one sway, and doesn't pick the one that closes up" {

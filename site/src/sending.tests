@@ -1,7 +1,7 @@
 // Shows that are sent as links.
-import test_tabs { becomes_true, css, role, wait }
+import test_tabs { css, role, wait }
 import ./looking { expect_beads, has_beads_at }
-import ./playing { copied_link, everything_saved, open, plan, score, sway }
+import ./playing { copied_link, everything_saved, open, performs_sway, plan, score, sway }
 
 with test_tabs
 
@@ -25,9 +25,7 @@ test "a link's show is performed, and nothing that the visitor does changes anyt
   tab.pointer_down()
   tab.point_at(css("#ring"), 300.0, 200.0)
   tab.pointer_up()
-  for beat in 1..=5 {
-    expect becomes_true(4s, () => tab.count(css(".performing:nth-child({beat})")) == 1)
-  }
+  for number in 1..=5 { expect performs_sway(tab, number, 4s) }
 
   tab.click("Try it yourself")
   expect tab.address() == "/?act=10" and plan(tab) == "L|"
@@ -54,7 +52,7 @@ test "an encore's show starts from that encore's hoops, and can be watched again
   for _ in 0..2 {
     wait(2s)
     expect has_beads_at(tab, "M<11 M<10 M<9 L<9 S>12 Lv7 M^3 L<5 S>8 S^5 Sv0 L>1")
-    expect becomes_true(4s, () => tab.count(css(".performing:nth-child(6)")) == 1)
+    expect performs_sway(tab, 6, 4s)
     tab.click("Watch again")
   }
 }

@@ -1,7 +1,7 @@
-import test_tabs { BrowserTab, becomes_true, css, role, wait }
+import test_tabs { BrowserTab, css, role, wait }
 import ./looking { color_at, expect_beads, has_beads_at, layout_of }
 import ./picture/layout { y_of }
-import ./playing { open, score, sway }
+import ./playing { open, performs, performs_sway, score, sway }
 import ./rainbow { Hue }
 import ./rules/hoop { Direction }
 import ./rules/notation { pose_of }
@@ -82,8 +82,8 @@ test "the canvas shows each pose as its sway comes up, without those that were u
   wait(2.4s)
   tab.set_frame_rate(25)
   poses = ["S>6 Lv5 M<7", "S^6 L<4 M>7", "S<6 L^5 M<6", "Sv6 L>6 M>6", "S>7 Lv6 M<6"]
-  for beat, pose in poses {
-    expect becomes_true(3s, () => tab.count(css("li:nth-child({beat + 2}) .performing")) == 1)
+  for index, pose in poses {
+    expect performs_sway(tab, index + 1, 3s)
     expect has_beads_at(tab, pose)
   }
 
@@ -103,8 +103,8 @@ test "a solved routine is performed in order, and again on request" with test_ta
   sway(tab, "RL")
   expect tab.texts(role(:status)) == ["A rainbow in 2 sways! It can't be done in fewer."]
   for _ in 0..2 {
-    expect becomes_true(5s, () => tab.texts(css(".performing")) == ["→"])
-    expect becomes_true(600ms, () => tab.texts(css(".performing")) == ["←"])
+    expect performs(tab, "R", 5s)
+    expect performs(tab, "L", 600ms)
     wait(1s)
     expect tab.count(css(".performing")) == 0
     tab.click("Watch again")
@@ -203,7 +203,7 @@ test "her hips are painted where the sway takes them" with test_tabs {
   sway(tab, "L")
   wait(2.8s)
   tab.set_frame_rate(25)
-  expect becomes_true(2s, () => tab.count(css(".performing")) == 1)
+  expect performs(tab, "L", 2s)
   wait(140ms)
 
   // This is the star on her leotard.

@@ -1,7 +1,7 @@
 // Editing a plan. The first four tests are the ticket's cases 1 to 4.
-import test_tabs { becomes_true, css, role, wait }
+import test_tabs { css, role, wait }
 import ./looking { expect_beads }
-import ./playing { copied_link, open, place, plan, score, sway, tangles }
+import ./playing { copied_link, open, performs, place, plan, score, sway, tangles }
 
 with test_tabs
 
@@ -57,7 +57,7 @@ test "a rainbow that's only ahead earns nothing until it's reached" {
   expect tab.stored(:local, "progress") is none
   tab.click(place(5))
   expect tab.stored(:local, "progress") == `{"best":{"act-10":3}}`
-  expect becomes_true(6s, () => tab.texts(css(".performing")) == ["↑"])
+  expect performs(tab, "B", 6s)
   expect copied_link(tab).ends_with("/?act=10&show=BLFRB")
 }
 
@@ -70,8 +70,8 @@ test "the sways beyond a rainbow are dimmed, and left out of its stars and its s
   expect tab.texts(role(:status)) == ["A rainbow in 1 sway! It can't be done in fewer."]
   expect tab.stored(:local, "progress") == `{"best":{"act-1":3}}`
   expect plan(tab) == "L|BBB" and tangles(tab) == "0 - - -"
-  expect becomes_true(5s, () => tab.texts(css(".performing")) == ["←"])
-  expect not becomes_true(2s, () => tab.texts(css(".performing")) == ["↑"])
+  expect performs(tab, "L", 5s)
+  expect not performs(tab, "B", 2s)
   expect copied_link(tab).ends_with("/?act=1&show=L")
 }
 
@@ -107,7 +107,7 @@ test "the buttons undo, redo, cut and restart, and Redo can earn stars" {
 test "a place can be picked by keyboard, even in the middle of the show" {
   tab = open("/?act=2")
   sway(tab, "RL")
-  expect becomes_true(5s, () => tab.count(css(".performing")) == 1)
+  expect performs(tab, "R", 5s)
   tab.press_in(place(1), "enter")
   expect plan(tab) == "R|L" and tab.is_focused(place(1))
   expect_beads(tab, "S^7 L<5 M>6")
@@ -124,7 +124,7 @@ test "cutting the sways beyond a rainbow doesn't interrupt the show" {
   wait(2.6s)
   tab.press("x")
   expect plan(tab) == "L|"
-  expect becomes_true(1.4s, () => tab.count(css(".performing")) == 1)
+  expect performs(tab, "L", 1.4s)
 }
 
 test "a hint goes by the made sways alone" {
