@@ -2,7 +2,7 @@
 import test_tabs { BrowserTab, css, wait }
 import ./picture/layout { Layout, y_of }
 import ./rainbow
-import ./rules/hoop { Direction }
+import ./rules/hoop { Direction, HoopSize }
 import ./rules/notation { pose_of }
 
 pub fn layout_of(tab: BrowserTab) -> Layout {
@@ -14,6 +14,11 @@ pub fn layout_of(tab: BrowserTab) -> Layout {
 pub fn color_at(tab: BrowserTab, layout: Layout, x: F64, y: F64) -> Text {
   pixel = tab.color_at(css("#ring"), x * layout.scale, (y - layout.top) * layout.scale)
   "#{pixel.r.hex(2)}{pixel.g.hex(2)}{pixel.b.hex(2)}"
+}
+
+// The color of the bead at this height on this wire, from a spot clear of its number and its arrow.
+pub fn bead_color(tab: BrowserTab, layout: Layout, size: HoopSize, height: F64) -> Text {
+  color_at(tab, layout, layout.wire_x(size) - 3.0, y_of(height) - 11.0)
 }
 
 // The two barbs of an arrow, from its middle. No other direction has both.
@@ -30,10 +35,8 @@ pub fn has_beads_at(tab: BrowserTab, notation: Str) -> Bool {
   layout = layout_of(tab)
   hoops = pose_of(notation).hoops
   for place, hoop in hoops {
-    (x, y) = (layout.wire_x(hoop.size), y_of(F64(hoop.height)))
-    if color_at(tab, layout, x - 3.0, y - 11.0) != rainbow.hue(place, hoops.size).color {
-      return false
-    }
+    color = bead_color(tab, layout, hoop.size, F64(hoop.height))
+    if color != rainbow.hue(place, hoops.size).color { return false }
   }
 
   true
@@ -47,8 +50,9 @@ pub fn expect_beads(tab: BrowserTab, notation: Str) {
   layout = layout_of(tab)
   hoops = pose_of(notation).hoops
   for place, hoop in hoops {
+    color = bead_color(tab, layout, hoop.size, F64(hoop.height))
+    expect color == rainbow.hue(place, hoops.size).color
     (x, y) = (layout.wire_x(hoop.size), y_of(F64(hoop.height)))
-    expect color_at(tab, layout, x - 3.0, y - 11.0) == rainbow.hue(place, hoops.size).color
     for barb in barbs(hoop.lean) {
       expect color_at(tab, layout, x + 14.0 + barb.0, y + barb.1) == "#ffffff"
     }

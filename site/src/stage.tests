@@ -1,5 +1,5 @@
 import test_tabs { BrowserTab, css, wait }
-import ./looking { color_at, layout_of }
+import ./looking { bead_color, color_at, layout_of }
 import ./picture/layout { y_of }
 import ./playing { open, sway }
 import ./rules/hoop { HoopSize }
@@ -11,7 +11,7 @@ fn cue(tab: BrowserTab, size: HoopSize, height: F64) -> Str {
   wait(400ms)
   places = layout_of(tab)
   (x, y) = (places.wire_x(size), y_of(height))
-  bead = color_at(tab, places, x - 3.0, y - 11.0)
+  bead = bead_color(tab, places, size, height)
   if color_at(tab, places, x + 35.0, y) == "#ff2040" { return "at risk" }
   if color_at(tab, places, x - 36.0, y - 7.0) == bead { return "climbs" }
   if color_at(tab, places, x - 36.0, y + 7.0) == bead { "sinks" } else { "unmarked" }
@@ -109,7 +109,7 @@ test "a second finger takes the preview away, and neither finger brings it back"
 fn has_two_digits(tab: BrowserTab, size: HoopSize, height: F64) -> Bool {
   places = layout_of(tab)
   (x, y) = (places.wire_x(size), y_of(height))
-  bead = color_at(tab, places, x - 3.0, y - 11.0)
+  bead = bead_color(tab, places, size, height)
   [-4.0, 0.0, 4.0].any(down => color_at(tab, places, x - 5.0, y + down) != bead)
 }
 
