@@ -4,6 +4,7 @@ import codec
 import parallel
 import sha256
 import ../site/src/rules/acts { Puzzle }
+import ../site/src/rules/notation
 
 // People have shared these puzzles and saved stars under them, so mend the code and leave this
 // alone.
@@ -12,9 +13,7 @@ const known_digest = "198bc0ccfab3450a6ab6ac19f6e79222dfba5a3f745ed9a034ae254e88
 fn deal(number: u16) -> Text {
   puzzle = Puzzle(:encore(number))
   if puzzle.par != 6 { panic("an encore isn't six sways from a rainbow") }
-  puzzle.start.hoops
-    .map(hoop => "{Char(hoop.size.label[0])}{Char("^>v<"[Int(hoop.lean)])}{hoop.height}")
-    .join(" ")
+  notation.written(puzzle.start)
 }
 
 fn main() {

@@ -1,5 +1,6 @@
 import codec
 import sha256
+import ./notation { written }
 
 test "the acts grow from two hoops to a dozen, and each can be solved" {
   set_time_limit(120s)
@@ -20,13 +21,6 @@ test "an encore has a dozen tangled hoops, six sways from a rainbow" {
 test "an encore's number decides its hoops" {
   expect Puzzle(:encore(1)).start == Puzzle(:encore(1)).start
   expect Puzzle(:encore(1)).start != Puzzle(:encore(2)).start
-}
-
-// The hoops in notation.stet's form.
-fn written(pose: Pose) -> Text {
-  pose.hoops
-    .map(hoop => "{Char(hoop.size.label[0])}{Char("^>v<"[Int(hoop.lean)])}{hoop.height}")
-    .join(" ")
 }
 
 // People have shared these addresses and saved stars under them. If this test or the next fails,

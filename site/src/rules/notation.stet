@@ -28,3 +28,12 @@ pub fn pose_of(text: Str) -> Pose {
   hoops = text.words().list().map(word => parse_hoop(word) else panic("a hoop is miswritten"))
   Pose.from_hoops(hoops) else panic("the hoops don't fit on the performer")
 }
+
+// The tests and slow/every_encore.stet pin the encores in this form.
+pub fn written(pose: Pose) -> Text {
+  pose.hoops
+    .map(hoop => "{Char(hoop.size.label[0])}{Char("^>v<"[Int(hoop.lean)])}{hoop.height}")
+    .join(" ")
+}
+
+expect written(pose_of("S<7 L^9 M>0 Mv14")) == "S<7 L^9 M>0 Mv14"
