@@ -101,6 +101,11 @@ class Tab:
             self.send("Input.dispatchMouseEvent", type=step, x=x, y=y, button="left", clickCount=1)
         self.wait_for_paint()
 
+    def click_unseen(self, selector):
+        """Clicks a control that may be out of the window, without scrolling to it."""
+        self.evaluate(f"document.querySelector('{selector}').click()")
+        self.wait_for_paint()
+
     def press(self, *keys):
         for key in keys:
             for step in ["keyDown", "keyUp"]:
@@ -112,6 +117,11 @@ class Tab:
 
     def pick(self, number):
         self.click(self.evaluate(f"document.querySelectorAll('.step')[{number - 1}].ariaLabel"))
+
+    def break_clipboard(self):
+        self.evaluate("""
+            navigator.clipboard.writeText = () => Promise.reject(new DOMException('', 'NotAllowedError'));
+            document.execCommand = () => false""")
 
     def touch(self, step, fingers):
         """Starts, moves or ends these fingers, each of which is a number with its x and y."""
@@ -164,17 +174,16 @@ class BuiltSite(unittest.TestCase):
 
     def test_only_a_drag_with_the_main_mouse_button_sways(self):
         self.tab.visit("/?act=2")
-        for button, sways in [("right", 0), ("middle", 0), ("left", 1)]:
+        for button, plan in [("right", "|"), ("middle", "|"), ("left", "R|")]:
             for step, x in [("mousePressed", 300), ("mouseMoved", 400), ("mouseReleased", 400)]:
                 self.tab.send("Input.dispatchMouseEvent", type=step, x=x, y=300, button=button)
             self.tab.wait_for_paint()
-            self.assertEqual(self.tab.evaluate("document.querySelectorAll('.made').length"), sways)
+            self.assertEqual(self.tab.plan(), plan)
 
     def test_a_link_that_cannot_be_copied_is_shown_but_only_beside_its_own_show(self):
         self.tab.visit("/circus/?act=1")
-        self.tab.evaluate("""localStorage['plan/act-2'] = '{"sways":"RL","marker":2}';
-            navigator.clipboard.writeText = () => Promise.reject(new DOMException('', 'NotAllowedError'));
-            document.execCommand = () => false""")
+        self.tab.evaluate("""localStorage['plan/act-2'] = '{"sways":"RL","marker":2}'""")
+        self.tab.break_clipboard()
         self.tab.click("Sway left")
         self.tab.click("Copy link")
         self.assertEqual(self.tab.evaluate("getSelection().toString()"),
@@ -186,21 +195,18 @@ class BuiltSite(unittest.TestCase):
 
     def test_a_link_that_cannot_be_copied_goes_when_a_removal_makes_another_show(self):
         self.tab.visit("/?act=1")
-        self.tab.evaluate("""
-            navigator.clipboard.writeText = () => Promise.reject(new DOMException('', 'NotAllowedError'));
-            document.execCommand = () => false""")
-        for label in ["Sway back", "Sway left", "Sway right", "Copy link", "Remove"]:
+        self.tab.break_clipboard()
+        self.tab.sway("BLR")
+        for label in ["Copy link", "Remove"]:
             self.tab.click(label)
         self.assertIn("show=BLR", self.tab.evaluate("document.querySelector('input').value"))
-        self.tab.click(self.tab.evaluate("document.querySelector('.step').ariaLabel"))
+        self.tab.pick(1)
         self.assertIn("A rainbow in 1 sway", self.tab.evaluate("document.body.innerText"))
         self.assertIsNone(self.tab.evaluate("document.querySelector('input')"))
 
     def test_a_link_that_cannot_be_copied_goes_when_back_opens_another_show_of_its_length(self):
         self.tab.visit("/?act=3")
-        self.tab.evaluate("""
-            navigator.clipboard.writeText = () => Promise.reject(new DOMException('', 'NotAllowedError'));
-            document.execCommand = () => false""")
+        self.tab.break_clipboard()
         self.tab.sway("BFR")
         self.tab.click("Copy link")
         self.assertIn("show=BFR", self.tab.evaluate("document.querySelector('input').value"))
@@ -214,8 +220,8 @@ class BuiltSite(unittest.TestCase):
         # The ninth sway has a line to itself, so Restart moves up into its place when it goes.
         # Stet then drops the rest of the double click.
         self.tab.visit("/?act=1")
-        for label in ["Sway back"] * 9 + ["Remove"]:
-            self.tab.click(label)
+        self.tab.sway("B" * 9)
+        self.tab.click("Remove")
         box = self.tab.evaluate(
             "document.querySelector('.steps li:last-child').getBoundingClientRect().toJSON()")
         x, y = box["x"] + 4, box["y"] + 24
@@ -225,7 +231,7 @@ class BuiltSite(unittest.TestCase):
                               type=step, x=x, y=y, button="left", clickCount=count)
             self.tab.wait_for_paint()
         self.assertEqual(self.tab.evaluate(f"document.elementFromPoint({x}, {y}).textContent"), "Restart")
-        self.assertEqual(self.tab.evaluate("document.querySelectorAll('.made').length"), 8)
+        self.assertEqual(self.tab.plan(), "BBBBBBBB|")
 
     def test_a_show_that_begins_before_any_click_saves_up_no_notes(self):
         self.tab.visit("/?act=1&show=L")
@@ -249,10 +255,8 @@ class BuiltSite(unittest.TestCase):
         self.tab.click("Try it yourself")
         self.tab.click("Redo")
         self.assertEqual(self.tab.evaluate("localStorage['best/act-1']"), letters)
-        self.tab.evaluate("document.querySelector('footer [aria-pressed]').click()")
-        self.tab.wait_for_paint()
-        self.tab.evaluate("document.querySelector('.step').click()")
-        self.tab.wait_for_paint()
+        self.tab.click_unseen("footer [aria-pressed]")
+        self.tab.pick(1)
         self.assertEqual(json.loads(self.tab.evaluate("localStorage['plan/act-1']")),
                          {"sways": letters[1:], "marker": 8000})
 
@@ -286,8 +290,7 @@ class BuiltSite(unittest.TestCase):
         self.tab.visit("/?act=10&from=a-friend")
         for act in [10, 3]:
             self.tab.click("Acts")
-            self.tab.evaluate(f"document.querySelector('.ticket:nth-child({act})').click()")
-            self.tab.wait_for_paint()
+            self.tab.click_unseen(f".ticket:nth-child({act})")
         for address in ["/?act=3#top", "/?act=10", "/?act=3"]:
             self.tab.visit(address)
         acts = [10, 10, 3, 3, 10, 3]
@@ -319,8 +322,7 @@ class BuiltSite(unittest.TestCase):
         self.tab.sway("BLFRB")
         for link in ["footer a", ".seat a", "a.cue"]:
             scroll_stage_away()
-            self.tab.evaluate(f"document.querySelector('{link}').click()")
-            self.tab.wait_for_paint()
+            self.tab.click_unseen(link)
         for address in ["/?act=11#again", "/?act=3&show=BFR"]:
             scroll_stage_away()
             self.tab.visit(address, 320, 400)
