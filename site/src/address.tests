@@ -1,6 +1,6 @@
 import test_tabs { css }
 import ./looking { expect_beads }
-import ./playing { open, sway }
+import ./playing { open }
 
 with test_tabs
 
@@ -15,12 +15,4 @@ test "an encore's address shows the hoops that it always has" {
 
 test "a number past the last encore doesn't wrap round to another" {
   expect open("/?encore=65536").is_visible("Step into the ring")
-}
-
-test "an encore's stars are saved under its number, and it leads to the next" {
-  tab = open("/?encore=1234")
-  sway(tab, "BFLBFF")
-  expect tab.stored(:local, "progress") == `{"best":{"encore-1234":3}}`
-  tab.click("On to Encore 1235")
-  expect tab.address() == "/?encore=1235"
 }

@@ -1,25 +1,11 @@
-// What the browser keeps of a routine.
-import test_tabs { BrowserTab, css }
+// The plans and bests that the browser keeps for one tab.
+import test_tabs { css }
 import ./looking { expect_beads }
-import ./playing { everything_saved, open, performs, performs_sway, plan, score, sway, tangles }
+import ./playing {
+  best, everything_saved, open, performs, performs_sway, plan, score, sway, tangles,
+}
 
 with test_tabs
-
-// This is the ticket's case 5.
-test "two tabs keep each other's plans and markers, through reloads and a restart" {
-  (first, second) = (open("/?act=10"), open("/?act=2"))
-  sway(first, "BLF")
-  sway(second, "R")
-  first.press("z")
-  for tab in [first, second] { tab.reload() }
-
-  expect plan(first) == "BL|F" and score(first) == "2 sways, par 5, 9 tangles"
-  expect plan(second) == "R|" and score(second) == "1 sways, par 2, 1 tangles"
-  first.click("Restart")
-  for tab in [first, second] { tab.reload() }
-
-  expect plan(first) == "|" and plan(second) == "R|"
-}
 
 test "a plan is still there after a visit to another puzzle, and so is a cut" {
   tab = open("/?act=2")
@@ -80,26 +66,6 @@ test "a damaged plan is ignored, and costs no stars and no other plan" {
   expect plan(tab) == "L|" and tab.stored(:local, "progress") == `{"best":{"act-1":3}}`
 }
 
-test "of two tabs on one puzzle, each goes on with its own plan, and the last change is kept" {
-  (first, second) = (open("/?act=2"), open("/?act=2"))
-  sway(first, "B")
-  sway(second, "R")
-  sway(first, "B")
-  expect plan(first) == "BB|" and plan(second) == "R|"
-  second.reload()
-  expect plan(second) == "BB|"
-}
-
-test "switching between tabs doesn't reopen the puzzle" {
-  (first, second) = (open("/?act=10"), open("/?act=10"))
-  sway(first, "B")
-  first.press("d")
-  first.hide()
-  sway(second, "R")
-  first.show()
-  expect plan(first) == "B|" and first.is_visible("Pick a sway to remove.")
-}
-
 test "a plan that can't be saved is reported once, outlasts a visit, and is saved at its next change" {
   tab = open("/?act=2")
   tab.set_storage_full(true)
@@ -112,10 +78,6 @@ test "a plan that can't be saved is reported once, outlasts a visit, and is save
   tab.press("z")
   tab.reload()
   expect plan(tab) == "B|B"
-}
-
-fn best(tab: BrowserTab) -> Text? {
-  if tab.is_visible("Watch my best") { tab.attribute("Watch my best", "href") } else { none }
 }
 
 // This is the ticket's case 6.
@@ -184,22 +146,6 @@ test "a damaged best is ignored, costs nothing else, and gives way to a longer o
   sway(tab, "BBB")
   expect best(tab) == "?act=3&show=BRBBB" and tab.stored(:local, "best/act-1") == "L"
   expect tab.stored(:local, "progress") == `{"best":{"act-1":3,"act-3":2}}`
-}
-
-test "two tabs on one puzzle share the shorter best" {
-  (first, second) = (open("/?act=3"), open("/?act=3"))
-  sway(first, "BRBB")
-  sway(second, "BFR")
-  expect best(first) == "?act=3&show=BFR"
-  sway(first, "B")
-  expect best(first) == "?act=3&show=BFR" and best(second) == "?act=3&show=BFR"
-}
-
-test "a tab that slept through another's best doesn't replace it with a longer one" {
-  tab = open("/?act=3")
-  tab.store(:local, "best/act-3", "BFR", is_heard: false)
-  sway(tab, "BRBBB")
-  expect tab.stored(:local, "best/act-3") == "BFR"
 }
 
 test "a best that can't be saved is reported, and is saved when its rainbow is next reached" {

@@ -86,3 +86,13 @@ pub fn copied_link(tab: BrowserTab) -> Text {
   tab.click("Copy link")
   tab.copied() else panic("nothing was copied")
 }
+
+// What the playbill, which has to be open, shows for an act.
+pub fn stars_shown(tab: BrowserTab, number: Int) -> Text {
+  tab.name_of(css(".ticket:nth-child({number}) .stars"))
+}
+
+// Where Watch my best leads, if it's offered.
+pub fn best(tab: BrowserTab) -> Text? {
+  if tab.is_visible("Watch my best") { tab.attribute("Watch my best", "href") } else { none }
+}

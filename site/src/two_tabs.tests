@@ -1,9 +1,45 @@
-// Two tabs on one puzzle, which share its saved plan.
+// Two tabs, which share the saved plans, bests and stars.
 import random
-import test_tabs { BrowserTab, css, role }
-import ./playing { open, place, plan, score, sway }
+import test_tabs { BrowserTab, role }
+import ./playing { best, open, place, plan, score, stars_shown, sway }
 
 with test_tabs
+
+// This is the ticket's case 5.
+test "two tabs keep each other's plans and markers, through reloads and a restart" {
+  (first, second) = (open("/?act=10"), open("/?act=2"))
+  sway(first, "BLF")
+  sway(second, "R")
+  first.press("z")
+  for tab in [first, second] { tab.reload() }
+
+  expect plan(first) == "BL|F" and score(first) == "2 sways, par 5, 9 tangles"
+  expect plan(second) == "R|" and score(second) == "1 sways, par 2, 1 tangles"
+  first.click("Restart")
+  for tab in [first, second] { tab.reload() }
+
+  expect plan(first) == "|" and plan(second) == "R|"
+}
+
+test "of two tabs on one puzzle, each goes on with its own plan, and the last change is kept" {
+  (first, second) = (open("/?act=2"), open("/?act=2"))
+  sway(first, "B")
+  sway(second, "R")
+  sway(first, "B")
+  expect plan(first) == "BB|" and plan(second) == "R|"
+  second.reload()
+  expect plan(second) == "BB|"
+}
+
+test "switching between tabs doesn't reopen the puzzle" {
+  (first, second) = (open("/?act=10"), open("/?act=10"))
+  sway(first, "B")
+  first.press("d")
+  first.hide()
+  sway(second, "R")
+  first.show()
+  expect plan(first) == "B|" and first.is_visible("Pick a sway to remove.")
+}
 
 test "the R key erases only a plan that its own tab has" {
   set_time_limit(120s)
@@ -56,7 +92,7 @@ test "a rainbow that's picked in an old tab earns its stars and best, and leaves
   first.click("Watch my best")
   expect plan(first) == "BLFRB|"
   first.click("Acts")
-  expect first.name_of(css(".ticket:nth-child(10) .stars")) == "3 of 3 stars"
+  expect stars_shown(first, 10) == "3 of 3 stars"
 }
 
 fn sways_of(row: Str) -> Text { row.replace("|", "") }
@@ -133,4 +169,36 @@ test "a marker that couldn't be saved lasts only while its sways are the saved o
   first.forward()
   first.back()
   expect plan(first) == "BBB|"
+}
+
+test "two tabs on one puzzle share the shorter best" {
+  (first, second) = (open("/?act=3"), open("/?act=3"))
+  sway(first, "BRBB")
+  sway(second, "BFR")
+  expect best(first) == "?act=3&show=BFR"
+  sway(first, "B")
+  expect best(first) == "?act=3&show=BFR" and best(second) == "?act=3&show=BFR"
+}
+
+test "a tab that slept through another's best doesn't replace it with a longer one" {
+  tab = open("/?act=3")
+  tab.store(:local, "best/act-3", "BFR", is_heard: false)
+  sway(tab, "BRBBB")
+  expect tab.stored(:local, "best/act-3") == "BFR"
+}
+
+test "two tabs that play at once keep each other's stars" {
+  (first, second) = (open("/?act=1"), open("/?act=2"))
+  sway(second, "R")
+  sway(first, "L")
+  sway(second, "L")
+  first.click("Acts")
+  expect first.is_visible("6 of 36 stars")
+}
+
+test "a tab that slept through another's save keeps those stars" {
+  tab = open("/?act=1")
+  tab.store(:local, "progress", `{"best":{"act-2":3}}`, is_heard: false)
+  sway(tab, "L")
+  expect tab.stored(:local, "progress") == `{"best":{"act-2":3,"act-1":3}}`
 }

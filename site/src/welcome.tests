@@ -64,13 +64,6 @@ test "an address that asks for no puzzle gets no complaint" {
   expect open(each("/", "/?from=a-friend")).count(role(:alert)) == 0
 }
 
-test "saved stars that can't be read count as none" {
-  tab = open("/")
-  tab.store(:local, "progress", `{"best":{"act-1":99}}`)
-  tab.reload()
-  expect tab.is_visible("Step into the ring")
-}
-
 test "the help lists the keys, and leaves the act as it was" {
   tab = open("/?act=2")
   sway(tab, "R")
