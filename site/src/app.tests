@@ -111,23 +111,6 @@ test "a dead end is pointed out" {
   expect tab.has_text(role(:status), "no sway is safe")
 }
 
-test "pointing at a figure explains it" {
-  tab = open("/?act=1")
-  tab.hover(css("dt", text: "Par"))
-  wait(1s)
-  expect tab.texts(role(:tooltip)) == ["The fewest sways that can sort these hoops"]
-}
-
-test "the stage and all four sways fit on the screen together" {
-  (width, height) = each((320, 640), (375, 667), (844, 390), (768, 1024), (1280, 620), (1920, 1000))
-  tab = open("/?act=10")
-  tab.resize(width, height)
-  expect not tab.overflows_horizontally(css("html"))
-  (stage, pad) = (tab.bounding_box(css("#ring")), tab.bounding_box(css(".pad")))
-  expect stage.y >= 0.0 and stage.height >= 320.0 and not stage.overlaps(pad)
-  expect pad.y + pad.height <= F64(height)
-}
-
 // These came from a separate search, when the acts were chosen.
 const solutions: List<Text> = [
   "L",

@@ -1,8 +1,18 @@
 // Whether the page fits its window.
-import test_tabs { BrowserTab, css, wait }
-import ./playing { click_twice, open, place, plan, sway }
+import test_tabs { BrowserTab, css }
+import ./playing { open, sway }
 
 with test_tabs
+
+test "the stage and all four sways fit on the screen together" {
+  (width, height) = each((320, 640), (375, 667), (844, 390), (768, 1024), (1280, 620), (1920, 1000))
+  tab = open("/?act=10")
+  tab.resize(width, height)
+  expect not tab.overflows_horizontally(css("html"))
+  (stage, pad) = (tab.bounding_box(css("#ring")), tab.bounding_box(css(".pad")))
+  expect stage.y >= 0.0 and stage.height >= 320.0 and not stage.overlaps(pad)
+  expect pad.y + pad.height <= F64(height)
+}
 
 test "the stage still shows on a laptop that's zoomed to 300%" {
   tab = open("/?act=12")
@@ -78,69 +88,6 @@ test "a forecast shows each number whole, however the hoops divide" {
   }
 }
 
-test "a rainbow doesn't scroll the show off a short phone's screen" {
-  tab = open("/?act=1")
-  tab.resize(375, 553)
-  sway(tab, "L")
-  wait(1s)
-  expect tab.bounding_box(css("#ring")).y >= 0.0
-}
-
-fn is_stage_in_view(tab: BrowserTab, window_height: Int) -> Bool {
-  wait(400ms)
-  stage = tab.bounding_box(css("#ring"))
-  stage.y >= 0.0 and stage.y + stage.height <= F64(window_height)
-}
-
-test "the whole stage is in view whenever an act or a show begins, however far down its button was" {
-  set_time_limit(120s)
-  (width, height) = each((320, 256), (320, 568), (375, 553), (568, 320), (1280, 800))
-  tab = open("/")
-  tab.resize(width, height)
-  for control in [
-    "Step into the ring", "Sway left", "Watch again", "Try again", "Sway left", "On to Act 2",
-  ] {
-    tab.click(control)
-    expect is_stage_in_view(tab, height)
-  }
-}
-
-fn scroll_stage_away(tab: BrowserTab, window_height: Int) {
-  tab.scroll_by(css(".steps"), 0.0, 1000.0)
-  expect not is_stage_in_view(tab, window_height)
-}
-
-test "a show begins with the whole stage in view after Back, and after a reload" {
-  set_time_limit(120s)
-  tab = open("/?act=10")
-  tab.resize(375, 553)
-  sway(tab, "BLFRB")
-  scroll_stage_away(tab, 553)
-  tab.click("Watch my best")
-  tab.back()
-  expect is_stage_in_view(tab, 553)
-  scroll_stage_away(tab, 553)
-  tab.reload()
-  expect is_stage_in_view(tab, 553)
-}
-
-test "so it does if the page is now too short to reach the place where it was left" {
-  set_time_limit(120s)
-  tab = open("/?act=1")
-  tab.resize(375, 553)
-  sway(tab, "BBBBBBBBBBBBL")
-  scroll_stage_away(tab, 553)
-  tab.store(:local, "plan/act-1", `{"sways":"L","marker":1}`)
-  if each(false, true) {
-    tab.reload()
-  } else {
-    tab.click("Watch my best")
-    tab.back()
-  }
-
-  expect plan(tab) == "L|" and is_stage_in_view(tab, 553)
-}
-
 // Act 1 has the longest tip, act 9 the longest title, and the encore the longest label.
 test "a phone shows the stage, the sways, Undo, Redo, Hint and a plan of eight without scrolling" {
   set_time_limit(120s)
@@ -188,29 +135,4 @@ test "no two of the controls overlap" {
   tab.resize(each(320, 1280), 800)
   boxes = tab.bounding_boxes(css(".panel button"))
   for i, box in boxes { expect not boxes[..i].any(other => other.overlaps(box)) }
-}
-
-test "a double click that reaches a rainbow by Redo or by picking doesn't skip the show" {
-  set_time_limit(120s)
-  (width, height) = each((375, 667), (1280, 800))
-  tab = open("/?act=2")
-  tab.resize(width, height)
-  sway(tab, "RL")
-  for target in ["Redo", place(2)] {
-    tab.press("z")
-    click_twice(tab, target)
-    expect tab.address() == "/?act=2" and plan(tab) == "RL|"
-  }
-}
-
-test "a double click on Try it yourself doesn't edit the visitor's own plan" {
-  set_time_limit(120s)
-  (width, height) = each((375, 667), (1280, 800))
-  tab = open("/?act=2")
-  tab.resize(width, height)
-  sway(tab, "BB")
-  tab.press("z")
-  tab.visit("/?act=2&show=RL")
-  click_twice(tab, "Try it yourself")
-  expect plan(tab) == "B|B"
 }

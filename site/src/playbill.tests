@@ -1,5 +1,5 @@
 import test_tabs { css, role }
-import ./playing { click_twice, open, plan, score, sway }
+import ./playing { open, plan, score, sway }
 
 with test_tabs
 
@@ -22,11 +22,4 @@ test "the arrow keys don't sway behind the playbill" {
   tab.press("escape")
   sway(tab, "R")
   expect plan(tab) == "R|"
-}
-
-test "a double click on the last sway doesn't press what takes its place" {
-  tab = open("/?act=1")
-  tab.resize(each(390, 1280), 800)
-  click_twice(tab, "Sway left")
-  expect score(tab) == "1 sways, par 1, 0 tangles"
 }

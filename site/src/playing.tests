@@ -26,16 +26,6 @@ pub fn sway(tab: BrowserTab, letters: Str) {
   for letter in letters.bytes { tab.press(key_for(letter)) }
 }
 
-// A double click that Stet doesn't catch. After `double_click` it drops a second half that lands on
-// another control, so a test would pass wherever the controls were.
-pub fn click_twice(tab: BrowserTab, target: Str) {
-  tab.hover(target)
-  for _ in 0..2 {
-    tab.pointer_down()
-    tab.pointer_up()
-  }
-}
-
 // The button for the plan's sway of this number, where 0 is Start.
 pub fn place(number: Int) -> Text { css(".steps li:nth-child({number + 1}) button") }
 

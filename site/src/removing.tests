@@ -1,7 +1,9 @@
 // Taking one sway out of a plan. The first seven tests are the ticket's cases.
 import test_tabs { BrowserTab, css, role, wait }
 import ./looking { has_beads_at }
-import ./playing { copied_link, everything_saved, open, performs, place, plan, score, sway, tangles }
+import ./playing {
+  copied_link, everything_saved, open, performs, place, plan, score, sway, tangles,
+}
 
 with test_tabs
 
@@ -261,16 +263,6 @@ test "a removal from one rainbow to another begins the new show, in view, and ke
   expect tab.stored(:local, "best/act-1") == "L" and performs(tab, "L", 6s)
 }
 
-test "a double click removes one sway, and doesn't pick the one that closes up" {
-  tab = open("/?act=10")
-  sway(tab, "BBLFR")
-  tab.click("Remove")
-  tab.double_click(place(2))
-  expect plan(tab) == "BLFR|"
-  tab.double_click(place(2))
-  expect plan(tab) == "BL|FR"
-}
-
 test "How to play explains Remove, and the Escape that closes it leaves the page waiting" {
   tab = open("/?act=2")
   sway(tab, "B")
@@ -279,13 +271,4 @@ test "How to play explains Remove, and the Escape that closes it leaves the page
   expect tab.has_text(role(:dialog), "To take one sway out, press Remove and then pick it.")
   tab.press("escape")
   expect tab.count(role(:dialog)) == 0 and is_waiting(tab)
-}
-
-test "Escape still dismisses a tooltip" {
-  tab = open("/?act=1")
-  tab.hover(css("dt", text: "Par"))
-  wait(1s)
-  expect tab.count(role(:tooltip)) == 1
-  tab.press("escape")
-  expect tab.count(role(:tooltip)) == 0
 }

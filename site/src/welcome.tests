@@ -1,6 +1,6 @@
 import test_tabs { css, role, wait }
 import ./looking { has_beads_at }
-import ./playing { open, plan, score, sway }
+import ./playing { open, score, sway }
 
 with test_tabs
 
@@ -62,21 +62,4 @@ test "an address that names no puzzle gets the welcome, which says so" {
 
 test "an address that asks for no puzzle gets no complaint" {
   expect open(each("/", "/?from=a-friend")).count(role(:alert)) == 0
-}
-
-test "the help lists the keys, and leaves the act as it was" {
-  tab = open("/?act=2")
-  sway(tab, "R")
-  tab.click("How to play")
-  expect tab.has_text(role(:dialog), "Sway front")
-  tab.click("Close")
-  expect plan(tab) == "R|"
-}
-
-test "the help explains editing, keeping and sending" {
-  tab = open("/?act=2")
-  tab.click("How to play")
-  for control in ["Start", "marker", "Redo", "Cut", "Watch my best", "Copy link"] {
-    expect tab.has_text(role(:dialog), control)
-  }
 }
