@@ -1,6 +1,6 @@
-import test_tabs { css }
+import test_tabs { css, wait }
 import ./looking { expect_beads }
-import ./playing { open }
+import ./playing { open, score, sway }
 
 with test_tabs
 
@@ -15,4 +15,15 @@ test "an encore's address shows the hoops that it always has" {
 
 test "a number past the last encore doesn't wrap round to another" {
   expect open("/?encore=65536").is_visible("Step into the ring")
+}
+
+test "Enter goes on to the next act, and the browser's Back returns" {
+  tab = open("/?act=1")
+  sway(tab, "L")
+  wait(2s)
+  tab.press("enter")
+  expect tab.address() == "/?act=2"
+  expect_beads(tab, "S>6 Lv5 M<7")
+  tab.back()
+  expect score(tab) == "1 sways, par 1, 0 tangles"
 }

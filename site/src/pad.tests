@@ -45,3 +45,13 @@ test "a button's forecast points up for the hoops that climb, and has their colo
   expect tab.attribute(css("#forecast-left .sinking .dot"), "style")
     == "background-color: rgb(221, 107, 247);"
 }
+
+test "each button shows the hoops that it would lift and drop" {
+  tab = open("/?act=4")
+  expect tab.texts(css("#forecast-left .climbing .dot")) == ["1", "2"]
+  expect tab.texts(css("#forecast-left .sinking .dot")) == ["3"]
+  expect tab.texts(css("#forecast-back .sinking .dot")) == ["4", "5"]
+  expect tab.count(css("#forecast-back .climbing")) == 0
+  tab.visit("/?act=1")
+  expect tab.texts(css("#forecast-back")) == ["Only turns"]
+}

@@ -1,9 +1,7 @@
 // Taking one sway out of a plan. The first seven tests are the ticket's cases.
 import test_tabs { BrowserTab, css, role, wait }
 import ./looking { has_beads_at }
-import ./playing {
-  copied_link, everything_saved, open, performs, place, plan, score, sway, tangles,
-}
+import ./playing { copied_link, everything_saved, open, performs, place, plan, score, sway, tangles }
 
 with test_tabs
 

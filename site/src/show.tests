@@ -1,7 +1,7 @@
 import test_tabs { BrowserTab, css, role, wait }
 import ./looking { color_at, expect_beads, has_beads_at, layout_of }
 import ./picture/layout { y_of }
-import ./playing { open, performs, performs_sway, score, sway }
+import ./playing { open, performs, performs_sway, sway }
 import ./rainbow { Hue }
 import ./rules/hoop { Direction }
 import ./rules/notation { pose_of }
@@ -120,17 +120,6 @@ test "trying again stops the show at any point" with test_tabs {
     tab.click("Try again")
     expect_beads(tab, "S>6 Lv5 M<7")
   }
-}
-
-test "Enter goes on to the next act, and the browser's Back returns" with test_tabs {
-  tab = open("/?act=1")
-  sway(tab, "L")
-  wait(2s)
-  tab.press("enter")
-  expect tab.address() == "/?act=2"
-  expect_beads(tab, "S>6 Lv5 M<7")
-  tab.back()
-  expect score(tab) == "1 sways, par 1, 0 tangles"
 }
 
 test "the finale flies the rainbow, which is still for someone who wants less motion"

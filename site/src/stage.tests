@@ -1,10 +1,31 @@
 import test_tabs { BrowserTab, css, wait }
-import ./looking { bead_color, color_at, layout_of }
+import ./looking { bead_color, color_at, expect_beads, layout_of }
 import ./picture/layout { y_of }
-import ./playing { open, sway }
+import ./playing { open, score, sway }
 import ./rules/hoop { HoopSize }
 
 with test_tabs
+
+test "the tent and the performer are painted" {
+  tab = open("/?act=1")
+  wait(500ms)
+  expect tab.color_at(css("#tent"), 20.0, 300.0).a == 255
+  expect tab.color_at(css("#ring"), 20.0, 300.0).a == 0
+  expect tab.color_at(css("#ring"), 365.0, 340.0).a == 255
+}
+
+test "the chart shows each hoop's size, height and lean" {
+  tab = open("/?act=12")
+  expect_beads(tab, "S<6 L>11 Mv12 S<3 S<2 S<1 M<8 M<7 Lv6 M^1 Lv4 Lv3")
+  expect score(tab) == "0 sways, par 8, 24 tangles"
+}
+
+test "a screen reader is told where each hoop is" {
+  tab = open("/?act=1")
+  tab.click("Sway back")
+  expect tab.name_of(css("#ring"))
+    == "The hoops: red 1 is small, at height 8, leaning front; violet 2 is large, at height 9, leaning front."
+}
 
 // Reads the mark beside a bead.
 fn cue(tab: BrowserTab, size: HoopSize, height: F64) -> Str {

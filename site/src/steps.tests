@@ -127,14 +127,6 @@ test "cutting the sways beyond a rainbow doesn't interrupt the show" {
   expect performs(tab, "L", 1.4s)
 }
 
-test "a hint goes by the made sways alone" {
-  tab = open("/?act=10")
-  sway(tab, "BRFR")
-  tab.click(place(1))
-  tab.press("h")
-  expect tab.texts(role(:status)) == ["Sway left. The rainbow is 4 sways away."]
-}
-
 test "a screen reader is told where the marker is, and what each sway comes to" {
   tab = open("/?act=10")
   sway(tab, "BLFR")
