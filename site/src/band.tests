@@ -49,7 +49,7 @@ test "the show plays the tune of the sways that were made" with test_tabs, Speak
   expect Speaker.pitches[20..30] == [0, 4, 7, -12, 16, 0, 4, 7, -17, 14]
 }
 
-test "a link's show has its tune too" with test_tabs, Speaker = Listener {} {
+test "a link's show plays the tune of its sways" with test_tabs, Speaker = Listener {} {
   _ = open("/?act=2&show=RL")
   wait(7s)
   expect Speaker.pitches[16..26] == [0, 4, 7, -12, 16, 0, 4, 7, -17, 14]

@@ -78,7 +78,6 @@ test "a plan that can't be saved is reported once, outlasts a visit, and is save
   expect plan(tab) == "B|B"
 }
 
-// This is the ticket's case 6.
 test "the best is the shortest solution and the earlier of a tie, and watching it changes nothing" {
   set_time_limit(120s)
   tab = open("/?act=3")

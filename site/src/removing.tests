@@ -1,7 +1,9 @@
-// Taking one sway out of a plan. The first seven tests are the ticket's cases.
+// Taking one sway out of a plan.
 import test_tabs { BrowserTab, css, role, wait }
 import ./looking { has_beads_at }
-import ./playing { copied_link, everything_saved, open, performs, place, plan, score, sway, tangles }
+import ./playing {
+  copied_link, everything_saved, open, performs, place, plan, score, sway, tangles,
+}
 
 with test_tabs
 
@@ -85,7 +87,7 @@ test "a dimmed sway can be removed, and so can one that's marked" {
   expect score(tab) == "1 sways, par 5, 16 tangles"
 }
 
-test "after Escape or Redo, a pick only moves the marker" {
+test "after Remove and then Escape or Redo, a pick only moves the marker" {
   tab = open("/?act=10")
   sway(tab, "BLF")
   for key in ["d", "escape"] { tab.press(key) }
@@ -115,7 +117,7 @@ test "removing a sway stops the player's own show, but costs no stars and no bes
   expect plan(tab) == "RL|" and performs(tab, "RL", 6s)
 }
 
-test "the marker stops before a made sway that would now be refused, and the page says why" {
+test "a removal stops the marker before a made sway that's now refused, and the page says why" {
   tab = open("/?act=3")
   sway(tab, "BRBB")
   remove(tab, 2)
@@ -126,7 +128,7 @@ test "the marker stops before a made sway that would now be refused, and the pag
   expect plan(tab) == "B|BB" and tangles(tab).ends_with(" x -")
 }
 
-test "the marker stops at a rainbow that now comes sooner, and that counts" {
+test "a removal stops the marker at a rainbow that now comes sooner, and that counts" {
   tab = open("/?act=1")
   sway(tab, "BLB")
   remove(tab, 1)
@@ -160,7 +162,7 @@ test "removing a sway beyond a rainbow doesn't interrupt the show" {
   expect performs(tab, "L", 1.4s)
 }
 
-test "Remove again, or Escape, stops the waiting and changes nothing else" {
+test "Remove again, or Escape, stops the wait to remove a sway, and changes nothing else" {
   tab = open("/?act=10")
   sway(tab, "BL")
   tab.press("h")
@@ -174,7 +176,7 @@ test "Remove again, or Escape, stops the waiting and changes nothing else" {
 }
 
 // Each key is tried where it does something, and where it can't.
-test "every other key stops the waiting, and then does what it always does" {
+test "each step's key stops the wait to remove a sway, and then does what it always does" {
   set_time_limit(120s)
   tab = open("/?act=10")
   sway(tab, "BLF")
@@ -189,7 +191,7 @@ test "every other key stops the waiting, and then does what it always does" {
   }
 }
 
-test "so does every other button" {
+test "each step's button stops the wait to remove a sway, and then does what it always does" {
   set_time_limit(120s)
   tab = open("/?act=2")
   sway(tab, "RB")
@@ -204,7 +206,7 @@ test "so does every other button" {
   }
 }
 
-test "leaving the puzzle stops the waiting" {
+test "leaving the puzzle stops the wait to remove a sway" {
   set_time_limit(120s)
   tab = open("/?act=2")
   sway(tab, "RL")

@@ -50,7 +50,7 @@ test "a show begins with the whole stage in view after Back, and after a reload"
   expect is_stage_in_view(tab, 553)
 }
 
-test "so it does if the page is now too short to reach the place where it was left" {
+test "the stage is in view after Back or a reload, even if the page has since become shorter" {
   set_time_limit(120s)
   tab = open("/?act=1")
   tab.resize(375, 553)

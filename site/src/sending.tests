@@ -5,7 +5,6 @@ import ./playing { copied_link, everything_saved, open, performs_sway, plan, sco
 
 with test_tabs
 
-// This is the ticket's case 7.
 test "a link's show is performed, and nothing that the visitor does changes anything" {
   set_time_limit(120s)
   tab = open("/?act=10")
@@ -62,7 +61,7 @@ test "a show that's over par gives its own length" {
     == ["You're watching a show of 5 sways. Par is 3."]
 }
 
-// The first five are the ticket's case 8.
+// These stop short, are refused, go past the rainbow, or have letters that are unknown or missing.
 test "a show that can't be performed says so, and opens the puzzle to be played" {
   set_time_limit(120s)
   tab = open(
@@ -74,7 +73,7 @@ test "a show that can't be performed says so, and opens the puzzle to be played"
   expect plan(tab) == "B|" and tab.has_text(role(:status), "Twelve hoops")
 }
 
-test "it says so even if the player's own plan is at a rainbow" {
+test "a show that can't be performed says so, even if the player's own plan is at a rainbow" {
   tab = open("/?act=1")
   sway(tab, "L")
   tab.visit("/?act=1&show=R")

@@ -176,7 +176,7 @@ fn across_hoop(tab: BrowserTab, height: F64) -> List<Text> {
   List.filled_by(30, i => color_at(tab, places, places.performer_x + 6.0 * F64(i), y_of(height)))
 }
 
-test "it's the device's setting that stills the hoops in the finale" with test_tabs {
+test "the finale's hoops hold still only on a device that asks for less motion" with test_tabs {
   is_calm = each(false, true)
   tab = open("/?act=1")
   tab.set_reduced_motion(is_calm)

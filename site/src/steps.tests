@@ -1,4 +1,4 @@
-// Editing a plan. The first four tests are the ticket's cases 1 to 4.
+// Editing a plan.
 import test_tabs { css, role, wait }
 import ./looking { expect_beads }
 import ./playing { copied_link, open, performs, place, plan, score, sway, tangles }
@@ -104,7 +104,7 @@ test "the buttons undo, redo, cut and restart, and Redo can earn stars" {
   expect plan(tab) == "|"
 }
 
-test "a place can be picked by keyboard, even in the middle of the show" {
+test "Start or a sway can be picked by keyboard, even in the middle of the show" {
   tab = open("/?act=2")
   sway(tab, "RL")
   expect performs(tab, "R", 5s)

@@ -4,14 +4,14 @@ import ./playing { open }
 
 with test_tabs
 
-test "pointing at a figure explains it" {
+test "pointing at Par explains it" {
   tab = open("/?act=1")
   tab.hover(css("dt", text: "Par"))
   wait(1s)
   expect tab.texts(role(:tooltip)) == ["The fewest sways that can sort these hoops"]
 }
 
-test "Escape still dismisses a tooltip" {
+test "Escape dismisses a tooltip, though it's also one of the page's keys" {
   tab = open("/?act=1")
   tab.hover(css("dt", text: "Par"))
   wait(1s)

@@ -5,7 +5,6 @@ import ./playing { best, open, place, plan, score, stars_shown, sway }
 
 with test_tabs
 
-// This is the ticket's case 5.
 test "two tabs keep each other's plans and markers, through reloads and a restart" {
   (first, second) = (open("/?act=10"), open("/?act=2"))
   sway(first, "BLF")
@@ -196,7 +195,7 @@ test "two tabs that play at once keep each other's stars" {
   expect first.is_visible("6 of 36 stars")
 }
 
-test "a tab that slept through another's save keeps those stars" {
+test "a tab that slept through another's save of stars keeps them beside its own" {
   tab = open("/?act=1")
   tab.store(:local, "progress", `{"best":{"act-2":3}}`, is_heard: false)
   sway(tab, "L")

@@ -6,7 +6,7 @@ import ./pose { Pose }
 type Edit = sway(Direction) | pick(place: u8) | cut | remove(place: u8)
 type Edits = List<Edit> where it.size <= 30
 
-// The ticket's rules for a plan, written plainly and apart from Attempt.
+// README.md's rules for a plan, written plainly and apart from Attempt.
 data Model { start: Pose, plan: List<Direction> = [], marker: Int = 0 }
 
 fn Model.pose_after(self, count: Int) -> Pose? {
