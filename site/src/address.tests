@@ -1,4 +1,4 @@
-import test_tabs { css, wait }
+import test_tabs { css, role, wait }
 import ./looking { expect_beads }
 import ./playing { open, score, sway }
 
@@ -26,4 +26,19 @@ test "Enter goes on to the next act, and the browser's Back returns" {
   expect_beads(tab, "S>6 Lv5 M<7")
   tab.back()
   expect score(tab) == "1 sways, par 1, 0 tangles"
+}
+
+test "the last encore leads on to encore 0" {
+  tab = open("/?encore=65535")
+  sway(tab, "LBRBLF")
+  expect tab.texts(role(:status)) == ["A rainbow in 6 sways! It can't be done in fewer."]
+  tab.click("On to Encore 0")
+  expect tab.address() == "/?encore=0" and score(tab) == "0 sways, par 6, 13 tangles"
+}
+
+test "an address with both an act and an encore goes by the act, even if there's no such act" {
+  tab = open("/?act=3&encore=1")
+  expect tab.texts(css("hgroup")) == ["Act 3 Two of a Kind"]
+  tab.visit("/?act=13&encore=1")
+  expect tab.is_visible("Step into the ring") and tab.has_text(role(:alert), "no such puzzle")
 }

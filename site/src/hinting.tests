@@ -22,3 +22,10 @@ test "a hint goes by the made sways alone" {
   tab.press("h")
   expect tab.texts(role(:status)) == ["Sway left. The rainbow is 4 sways away."]
 }
+
+test "a hint at a dead end says how far to go back" {
+  tab = open("/?act=11")
+  sway(tab, "BFBB")
+  tab.press("h")
+  expect tab.texts(role(:status)) == ["Undo 3 sways, and you'll be back on course for par."]
+}

@@ -26,6 +26,14 @@ pub fn sway(tab: BrowserTab, letters: Str) {
   for letter in letters.bytes { tab.press(key_for(letter)) }
 }
 
+// Drags this many pixels with the mouse, and lets go.
+pub fn drag_on_stage(tab: BrowserTab, across: F64, down: F64) {
+  tab.point_at(css("#ring"), 300.0, 300.0)
+  tab.pointer_down()
+  tab.point_at(css("#ring"), 300.0 + across, 300.0 + down)
+  tab.pointer_up()
+}
+
 // The button for the plan's sway of this number, where 0 is Start.
 pub fn place(number: Int) -> Text { css(".steps li:nth-child({number + 1}) button") }
 

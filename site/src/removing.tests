@@ -220,6 +220,17 @@ test "leaving the puzzle stops the wait to remove a sway" {
   }
 }
 
+test "picking the current act in Acts leaves the page waiting to remove a sway" {
+  tab = open("/?act=10")
+  sway(tab, "BLF")
+  tab.press("d")
+  tab.click("Acts")
+  tab.click(css(".ticket", showing: "The Full Dozen"))
+  expect tab.count(role(:dialog)) == 0 and is_waiting(tab)
+  tab.click(place(3))
+  expect plan(tab) == "BL|" and score(tab) == "2 sways, par 5, 9 tangles"
+}
+
 test "D does nothing to an empty plan or behind a show, and a held D counts once" {
   tab = open("/?act=2")
   tab.press("d")

@@ -1,7 +1,9 @@
 // Shows that are sent as links.
 import test_tabs { css, role, wait }
 import ./looking { expect_beads, has_beads_at }
-import ./playing { copied_link, everything_saved, open, performs_sway, plan, score, sway }
+import ./playing {
+  copied_link, drag_on_stage, everything_saved, open, performs_sway, plan, score, sway,
+}
 
 with test_tabs
 
@@ -20,10 +22,7 @@ test "a link's show is performed, and nothing that the visitor does changes anyt
     expect tab.screen() == screen and tab.name_of(css("#ring")) == hoops
   }
 
-  tab.point_at(css("#ring"), 300.0, 300.0)
-  tab.pointer_down()
-  tab.point_at(css("#ring"), 300.0, 200.0)
-  tab.pointer_up()
+  drag_on_stage(tab, 0.0, -100.0)
   for number in 1..=5 { expect performs_sway(tab, number, 4s) }
 
   tab.click("Try it yourself")

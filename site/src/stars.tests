@@ -63,6 +63,18 @@ test "saved stars that can't be read count as none" {
   expect tab.is_visible("Step into the ring")
 }
 
+test "one damaged entry hides all the saved stars, and the next save sets their text aside" {
+  damaged = `{"best":{"act-2":3,"act-4":4}}`
+  tab = open("/")
+  tab.store(:local, "progress", damaged)
+  tab.visit("/?act=1")
+  sway(tab, "L")
+  tab.click("Acts")
+  expect tab.is_visible("3 of 36 stars")
+  expect tab.stored(:local, "progress") == `{"best":{"act-1":3}}`
+  expect tab.stored(:local, "progress.unread") == damaged
+}
+
 test "an encore's stars are saved under its number, and it leads to the next" {
   tab = open("/?encore=1234")
   sway(tab, "BFLBFF")

@@ -1,19 +1,24 @@
 import random
 import test_tabs { css }
-import ./playing { open, place, plan, score, sway }
+import ./playing { drag_on_stage, open, place, plan, score, sway }
 
 with test_tabs
 
 test "a drag sways the way that it mostly goes" {
   tab = open("/?act=2")
-  for end in [(310.0, 200.0), (200.0, 320.0), (280.0, 400.0), (400.0, 290.0)] {
-    tab.point_at(css("#ring"), 300.0, 300.0)
-    tab.pointer_down()
-    tab.point_at(css("#ring"), end.0, end.1)
-    tab.pointer_up()
+  for (across, down) in [(10.0, -100.0), (-100.0, 20.0), (-20.0, 100.0), (100.0, -10.0)] {
+    drag_on_stage(tab, across, down)
   }
 
   expect plan(tab) == "BLFR|"
+}
+
+test "a drag has to be 24 pixels long, and one that goes as far left as up sways back" {
+  tab = open("/?act=2")
+  for (across, down, expected) in [(23.0, 0.0, "|"), (24.0, 0.0, "R|"), (-40.0, -40.0, "RB|")] {
+    drag_on_stage(tab, across, down)
+    expect plan(tab) == expected
+  }
 }
 
 test "a drag that's brought back or interrupted makes no sway" {
@@ -49,6 +54,19 @@ test "two fingers make no sway, whichever lifts first, and the next drag does" {
   tab.finger_move(css("#ring"), 100.0, 200.0)
   tab.finger_up()
   expect plan(tab) == "BL|FR" and score(tab) == "2 sways, par 5, 9 tangles"
+}
+
+test "a key sways while two fingers are down, and lifting them makes no more" {
+  tab = open("/?act=10")
+  for finger in 1..=2 {
+    tab.finger_down(css("#ring"), 100.0 * F64(finger), 200.0, finger: finger)
+  }
+
+  sway(tab, "B")
+  expect plan(tab) == "B|" and score(tab) == "1 sways, par 5, 12 tangles"
+  for finger in 1..=2 { tab.finger_up(finger: finger) }
+
+  expect plan(tab) == "B|"
 }
 
 // A touch lasts from its first finger's landing until none is left. Fingers land on the stage or

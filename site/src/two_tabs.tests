@@ -94,6 +94,23 @@ test "a rainbow that's picked in an old tab earns its stars and best, and leaves
   expect stars_shown(first, 10) == "3 of 3 stars"
 }
 
+test "an old tab's idle Cut and repeated sway leave a newer plan alone, but a removal replaces it" {
+  set_time_limit(120s)
+  first = open("/?act=10")
+  sway(first, "BLF")
+  second = open("/?act=10")
+  sway(first, "R")
+  for key in ["x", "z"] { second.press(key) }
+
+  sway(second, "F")
+  first.reload()
+  expect plan(first) == "BLFR|" and score(first) == "4 sways, par 5, 5 tangles"
+  for target in ["Remove", place(3)] { second.click(target) }
+
+  first.reload()
+  expect plan(first) == "BL|" and score(first) == "2 sways, par 5, 9 tangles"
+}
+
 fn sways_of(row: Str) -> Text { row.replace("|", "") }
 
 // What's saved for act 1, written as `plan` writes a row.
