@@ -47,9 +47,11 @@ pub live plan = @attempt.plan
 pub live prospects = outlook.prospects(@attempt)
 pub live has_sways_ahead = @attempt.marker() < @plan.size
 pub live is_watching = @watched is not none
-pub live rehearsal = @watched else @attempt.routine
-pub live pose = @rehearsal.pose()
-pub live sway_count = @rehearsal.sways.size
+
+// The routine on the stage, which is the player's own unless a show is being watched.
+pub live routine = @watched else @attempt.routine
+pub live pose = @routine.pose()
+pub live sway_count = @routine.sways.size
 pub live is_solved = @pose.is_rainbow()
 pub live stars = stars_for(@sway_count, @puzzle.par)
 
@@ -89,7 +91,7 @@ fn set_stage() {
   stop_removing()
   @reply = none
   @aim = none
-  motion.cut_to(@rehearsal)
+  motion.jump_to(@routine)
 }
 
 pub fn aim_at(direction: Direction?) {
@@ -162,7 +164,7 @@ fn remove(place: Size) {
   if @is_solved { move_on() } else { follow_plan() }
 
   // No sway leads from the old hoops to the new, so there's nothing to animate.
-  motion.cut_to(@rehearsal)
+  motion.jump_to(@routine)
   if @sway_count < made - 1 and @prospects[@sway_count] is :refused(mishap) {
     @reply = :stopped_short(mishap)
   }
@@ -191,7 +193,7 @@ fn move_on() {
   proved require not @is_watching
 
   follow_plan()
-  band.play(music.for_sway(@rehearsal, @sway_count - 1))
+  band.play(music.for_sway(@routine, @sway_count - 1))
   if @is_solved { @aim = none }
 }
 
@@ -200,7 +202,7 @@ fn follow_plan() {
 
   save()
   @reply = none
-  motion.follow(@rehearsal)
+  motion.follow(@routine)
 }
 
 // The stars go first, in case there's no room for the rest.

@@ -4,7 +4,6 @@ import widgets/toasts
 import ./rules/acts { Billing, Puzzle }
 import ./rules/attempt { Attempt }
 import ./rules/draft
-import ./rules/progress
 import ./rules/routine { Routine }
 import ./rules/solution
 
@@ -14,8 +13,8 @@ data Unsaved { attempt: Attempt, has_new_sways: Bool }
 // The plans that the browser wouldn't take, so that leaving a puzzle doesn't lose them.
 var unsaved = Map<Billing, Unsaved>()
 
-fn plan_key(billing: Billing) -> Text { "plan/{progress.key_of(billing)}" }
-fn best_key(billing: Billing) -> Text { "best/{progress.key_of(billing)}" }
+fn plan_key(billing: Billing) -> Text { "plan/{billing.saved_name()}" }
+fn best_key(billing: Billing) -> Text { "best/{billing.saved_name()}" }
 
 // The plan is empty if none is saved, or if it's damaged.
 fn saved_plan(puzzle: Puzzle) -> Attempt {

@@ -30,13 +30,14 @@ fn whole_beat() -> Int? {
   show.beat_at(time, (try @reel).routine.sways.size).floor().to_int()
 }
 
-pub fn cut_to(rehearsal: Routine) {
-  @reel = Reel(rehearsal)
-  follow(rehearsal)
+// Shows the routine's last pose at once, where `follow` would move the hoops there.
+pub fn jump_to(routine: Routine) {
+  @reel = Reel(routine)
+  follow(routine)
 }
 
-pub fn follow(rehearsal: Routine) {
-  if edit @reel is some(reel) { reel.follow(rehearsal) }
+pub fn follow(routine: Routine) {
+  if edit @reel is some(reel) { reel.follow(routine) }
   @stumble = none
   @show_seconds = none
 }

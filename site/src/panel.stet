@@ -13,7 +13,7 @@ pub view Panel() {
   task accompany {
     restart on motion.performed_beat
 
-    if motion.performed_beat is some(beat) { band.play(music.for_show(game.rehearsal, beat)) }
+    if motion.performed_beat is some(beat) { band.play(music.for_show(game.routine, beat)) }
   }
 
   <section class="panel" aria-label="Controls">

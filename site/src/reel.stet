@@ -15,19 +15,19 @@ pub fn Reel.new(take routine: Routine) -> Reel {
 
 // Sways that were taken back stay on the reel until others replace them, so that they can be shown
 // in reverse.
-pub fn Reel.follow(edit self, rehearsal: Routine) {
+pub fn Reel.follow(edit self, latest: Routine) {
   var shared = 0
-  for beat, sway in rehearsal.sways {
+  for beat, sway in latest.sways {
     if @routine.sways.get(beat) != sway { break }
     shared += 1
   }
 
-  if shared < rehearsal.sways.size {
-    @routine = rehearsal
+  if shared < latest.sways.size {
+    @routine = latest
     @beat = min(@beat, F64(shared))
   }
 
-  @goal = F64(rehearsal.sways.size)
+  @goal = F64(latest.sways.size)
 }
 
 // It runs faster when it has further to go.

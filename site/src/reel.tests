@@ -5,16 +5,16 @@ import ./scene
 type Step = sway(Direction) | undo | pause(u8)
 
 test "however quickly the player goes, the picture ends up as the rules say" (steps: List<Step>) {
-  var rehearsal = Routine(pose_of("S<7 Mv9 L^4 S>6"))
-  var reel = Reel(rehearsal)
+  var routine = Routine(pose_of("S<7 Mv9 L^4 S>6"))
+  var reel = Reel(routine)
   for step in steps {
     match step {
-      :sway(direction) => _ = rehearsal.sway(direction)
-      :undo => rehearsal.rewind(max(rehearsal.sways.size - 1, 0))
+      :sway(direction) => _ = routine.sway(direction)
+      :undo => routine.rewind(max(routine.sways.size - 1, 0))
       :pause(ms) => reel.advance(F64(ms) / 1000.0)
     }
 
-    reel.follow(rehearsal)
+    reel.follow(routine)
 
     // Even between moves, the two small hoops are drawn a whole height apart.
     rings = scene.rings_at(reel.routine, reel.beat)
@@ -24,7 +24,7 @@ test "however quickly the player goes, the picture ends up as the rules say" (st
   reel.advance(1.0)
   expect reel.is_at_rest()
   for place, ring in scene.rings_at(reel.routine, reel.beat) {
-    hoop = rehearsal.pose().hoops[place]
+    hoop = routine.pose().hoops[place]
     expect ring.height == F64(hoop.height) and ring.turn.floor_mod(4.0) == F64(Int(hoop.lean))
   }
 }

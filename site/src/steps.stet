@@ -30,7 +30,7 @@ pub view Steps() {
 // The sways of a show that's being watched, which can't be picked.
 pub view ShowSteps() {
   <ol class="steps show" aria-label="The show">
-    for beat, sway in game.rehearsal.sways key beat {
+    for beat, sway in game.routine.sways key beat {
       <li class="made" class.performing={motion.performed_beat == beat} aria-label={sway.label}>
         {sway.arrow}
       </li>

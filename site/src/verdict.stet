@@ -21,7 +21,7 @@ pub view Verdict() {
   action copy_link() {
     skip if running
 
-    link = address.in_full(address.of_show(game.puzzle.billing, game.rehearsal.sways))
+    link = address.in_full(address.of_show(game.puzzle.billing, game.routine.sways))
     if await Clipboard.write(link) {
       @uncopied = none
       toasts.show("Link copied.", kind: :success, duration: 2s)

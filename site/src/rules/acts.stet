@@ -137,6 +137,14 @@ pub fn Billing.label(self) -> Text {
   }
 }
 
+// A puzzle's stars, plan and best are all saved under this, so it mustn't change.
+pub fn Billing.saved_name(self) -> Text {
+  match self {
+    :act(number) => "act-{number}"
+    :encore(number) => "encore-{number}"
+  }
+}
+
 pub fn Billing.next(self) -> Billing {
   match self {
     :act(number) if number < act_count => :act(number + 1)

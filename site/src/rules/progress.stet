@@ -15,7 +15,11 @@ pub fn stars_for(sway_count: Size, par: Size) -> Stars {
 }
 
 // Other modules can add stars only through `record`, though any that are read as JSON are believed.
-pub type Progress { best: Map<Text, Stars> = Map() }
+pub type Progress {
+  // Each puzzle's most stars, and not its best solution. This name is saved, so it mustn't change.
+  best: Map<Text, Stars> = Map(),
+}
+
 pub Progress is Json
 
 pub fn Progress.new() -> Progress {
@@ -24,15 +28,7 @@ pub fn Progress.new() -> Progress {
   Progress {}
 }
 
-// These keys are saved, so they mustn't change.
-pub fn key_of(billing: Billing) -> Text {
-  match billing {
-    :act(number) => "act-{number}"
-    :encore(number) => "encore-{number}"
-  }
-}
-
-pub fn Progress.stars(self, billing: Billing) -> Stars { @best.get(key_of(billing)) else 0 }
+pub fn Progress.stars(self, billing: Billing) -> Stars { @best.get(billing.saved_name()) else 0 }
 
 pub fn Progress.record(edit self, attempt: Attempt) {
   spec puzzle = attempt.puzzle
@@ -63,7 +59,7 @@ fn Progress.award(edit self, billing: Billing, stars: Stars) {
   // Nor does it give one to another puzzle.
   claim every other: Billing { other == billing or @stars(other) == (old self).stars(other) }
 
-  @best[key_of(billing)] = max(stars, @stars(billing))
+  @best[billing.saved_name()] = max(stars, @stars(billing))
 }
 
 pub fn Progress.stars_in_acts(self) -> Int {
