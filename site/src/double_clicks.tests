@@ -1,6 +1,6 @@
 // The second half of a double click, which lands on whatever the first has put there.
 import test_tabs { BrowserTab }
-import ./playing { open, place, plan, score, sway }
+import ./playing { open, plan, row_button, score, sway }
 
 with test_tabs
 
@@ -27,7 +27,7 @@ test "a double click that reaches a rainbow by Redo or by picking doesn't skip t
   tab = open("/?act=2")
   tab.resize(width, height)
   sway(tab, "RL")
-  for target in ["Redo", place(2)] {
+  for target in ["Redo", row_button(2)] {
     tab.press("z")
     click_twice(tab, target)
     expect tab.address() == "/?act=2" and plan(tab) == "RL|"
@@ -50,8 +50,8 @@ test "a double click removes one sway, and doesn't pick the one that closes up" 
   tab = open("/?act=10")
   sway(tab, "BBLFR")
   tab.click("Remove")
-  tab.double_click(place(2))
+  tab.double_click(row_button(2))
   expect plan(tab) == "BLFR|"
-  tab.double_click(place(2))
+  tab.double_click(row_button(2))
   expect plan(tab) == "BL|FR"
 }

@@ -147,15 +147,15 @@ pub fn toggle_removing() {
 
 pub fn stop_removing() { @is_removing = false }
 
-fn remove(place: Size) {
+fn remove(index: Size) {
   // Nothing is removed unless the page was waiting for a sway to remove.
   proved require @is_removing
 
   stop_removing()
   if @is_watching { return }
   made = @attempt.marker()
-  @attempt.remove(place)
-  if place >= made {
+  @attempt.remove(index)
+  if index >= made {
     save()
     @reply = none
     return

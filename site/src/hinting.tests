@@ -1,6 +1,6 @@
 // What the page says when it's asked for a hint.
 import test_tabs { css, role }
-import ./playing { open, place, sway }
+import ./playing { open, row_button, sway }
 
 with test_tabs
 
@@ -18,7 +18,7 @@ test "a hint names the next sway, or says how far to go back" {
 test "a hint goes by the made sways alone" {
   tab = open("/?act=10")
   sway(tab, "BRFR")
-  tab.click(place(1))
+  tab.click(row_button(1))
   tab.press("h")
   expect tab.texts(role(:status)) == ["Sway left. The rainbow is 4 sways away."]
 }

@@ -16,13 +16,13 @@ pub const clatter: List<Note> = [
 
 fn pitch_at(height: Int) -> Int { 12 * (height / 5) + pentatonic[height % 5] }
 
-pub fn for_sway(routine: Routine, beat: Int) -> List<Note> {
+pub fn for_sway(routine: Routine, index: Int) -> List<Note> {
   var reached = List<Int>()
-  for place, hoop in routine.poses[beat + 1].hoops {
-    if hoop.height > routine.poses[beat].hoops[place].height { reached.push(hoop.height) }
+  for place, hoop in routine.poses[index + 1].hoops {
+    if hoop.height > routine.poses[index].hoops[place].height { reached.push(hoop.height) }
   }
 
-  var notes: List<Note> = [oom(beat)]
+  var notes: List<Note> = [oom(index)]
   for i, height in reached.sorted() {
     notes.push(Note { pitch: pitch_at(height), delay: seconds_a_beat * F64(i) / F64(reached.size) })
   }

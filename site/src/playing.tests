@@ -35,7 +35,7 @@ pub fn drag_on_stage(tab: BrowserTab, across: F64, down: F64) {
 }
 
 // The button for the plan's sway of this number, where 0 is Start.
-pub fn place(number: Int) -> Text { css(".steps li:nth-child({number + 1}) button") }
+pub fn row_button(number: Int) -> Text { css(".steps li:nth-child({number + 1}) button") }
 
 // The letters of the row's sways that match this selector.
 fn sways_in(tab: BrowserTab, selector: Str) -> Text {

@@ -17,8 +17,8 @@ pub fn Reel.new(take routine: Routine) -> Reel {
 // in reverse.
 pub fn Reel.follow(edit self, latest: Routine) {
   var shared = 0
-  for beat, sway in latest.sways {
-    if @routine.sways.get(beat) != sway { break }
+  for index, sway in latest.sways {
+    if @routine.sways.get(index) != sway { break }
     shared += 1
   }
 

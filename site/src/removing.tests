@@ -2,14 +2,14 @@
 import test_tabs { BrowserTab, css, role, wait }
 import ./looking { has_beads_at }
 import ./playing {
-  copied_link, everything_saved, open, performs, place, plan, score, sway, tangles,
+  copied_link, everything_saved, open, performs, plan, row_button, score, sway, tangles,
 }
 
 with test_tabs
 
 fn remove(tab: BrowserTab, number: Int) {
   tab.click("Remove")
-  tab.click(place(number))
+  tab.click(row_button(number))
 }
 
 // The words, the button and the row all have to agree.
@@ -49,7 +49,7 @@ test "a removal that leaves a rainbow counts just as swaying to it does" {
 test "removing a sway ahead leaves the hoops alone, and earns nothing" {
   tab = open("/?act=10")
   sway(tab, "BFLFRB")
-  tab.click(place(1))
+  tab.click(row_button(1))
   hoops = tab.name_of(css("#ring"))
   remove(tab, 2)
   expect plan(tab) == "B|LFRB" and tangles(tab) == "12 9 8 5 0"
@@ -64,12 +64,12 @@ test "a sway can be removed by keyboard alone, and one press removes only one" {
   for key in ["z", "d"] { tab.press(key) }
 
   for _ in 0..20 {
-    if not tab.is_focused(place(1)) { tab.press("tab") }
+    if not tab.is_focused(row_button(1)) { tab.press("tab") }
   }
 
   tab.press("enter")
   expect plan(tab) == "RF|L" and tangles(tab) == "7 5 6"
-  expect score(tab) == "2 sways, par 3, 5 tangles" and tab.is_focused(place(1))
+  expect score(tab) == "2 sways, par 3, 5 tangles" and tab.is_focused(row_button(1))
   tab.press("enter")
   expect plan(tab) == "R|FL" and score(tab) == "1 sways, par 3, 7 tangles"
 }
@@ -92,12 +92,12 @@ test "after Remove and then Escape or Redo, a pick only moves the marker" {
   sway(tab, "BLF")
   for key in ["d", "escape"] { tab.press(key) }
 
-  tab.click(place(2))
+  tab.click(row_button(2))
   expect plan(tab) == "BL|F" and score(tab) == "2 sways, par 5, 9 tangles"
   for key in ["d", "y"] { tab.press(key) }
 
   expect score(tab) == "3 sways, par 5, 8 tangles"
-  tab.click(place(1))
+  tab.click(row_button(1))
   expect plan(tab) == "B|LF" and score(tab) == "1 sways, par 5, 12 tangles"
 }
 
@@ -227,7 +227,7 @@ test "picking the current act in Acts leaves the page waiting to remove a sway" 
   tab.click("Acts")
   tab.click(css(".ticket", showing: "The Full Dozen"))
   expect tab.count(role(:dialog)) == 0 and is_waiting(tab)
-  tab.click(place(3))
+  tab.click(row_button(3))
   expect plan(tab) == "BL|" and score(tab) == "2 sways, par 5, 9 tangles"
 }
 
@@ -250,11 +250,11 @@ test "a screen reader is told that any sway can be removed, and keeps its place 
   sway(tab, "BLFR")
   tab.click("Start")
   sway(tab, "R")
-  expect tab.count(css(".step[aria-describedby]")) == 0 and tab.is_disabled(place(4))
+  expect tab.count(css(".step[aria-describedby]")) == 0 and tab.is_disabled(row_button(4))
   tab.press("d")
-  expect tab.count(css(".step[aria-describedby=remark]")) == 4 and tab.is_enabled(place(4))
+  expect tab.count(css(".step[aria-describedby=remark]")) == 4 and tab.is_enabled(row_button(4))
   expect tab.texts(css("#remark")) == ["Pick a sway to remove."]
-  tab.press_in(place(4), "space")
+  tab.press_in(row_button(4), "space")
   expect plan(tab) == "R|LF" and tab.is_focused(css(".steps"))
 }
 
@@ -266,7 +266,7 @@ test "a removal from one rainbow to another begins the new show, in view, and ke
   expect tab.stored(:local, "progress") == `{"best":{"act-1":1}}` and performs(tab, "B", 6s)
   tab.click("Remove")
   expect tab.bounding_box(css("#ring")).y < 0.0
-  tab.click(place(1))
+  tab.click(row_button(1))
   wait(400ms)
   expect plan(tab) == "L|BBL" and tab.count(css(".performing")) == 0
   expect tab.bounding_box(css("#ring")).y >= 0.0

@@ -91,10 +91,10 @@ test "the canvas shows each pose as its sway comes up, without those that were u
   // they've unfurled. They wave, so each crosses its hoop's height somewhere along this stretch.
   tab.set_frame_rate(5)
   wait(2s)
-  places = layout_of(tab)
+  layout = layout_of(tab)
   for (color, height) in [("#ff4757", 8.0), ("#45d95c", 6.0), ("#dd6bf7", 5.0)] {
-    reaches = List.filled_by(14, i => places.performer_x + 350.0 + 12.0 * F64(i))
-    expect reaches.any(x => color_at(tab, places, x, y_of(height)) == color)
+    reaches = List.filled_by(14, i => layout.performer_x + 350.0 + 12.0 * F64(i))
+    expect reaches.any(x => color_at(tab, layout, x, y_of(height)) == color)
   }
 }
 
@@ -128,12 +128,12 @@ test "the finale flies the rainbow, which is still for someone who wants less mo
   tab.set_reduced_motion(true)
   sway(tab, "RL")
   wait(6s)
-  places = layout_of(tab)
-  column = List.filled_by(20, i => color_at(tab, places, 800.0, y_of(8.5) + 10.0 * F64(i)))
+  layout = layout_of(tab)
+  column = List.filled_by(20, i => color_at(tab, layout, 800.0, y_of(8.5) + 10.0 * F64(i)))
   bands = ["#ff4757", "#45d95c", "#dd6bf7"].map(color => column.find(color) else -1)
   expect 0 <= bands[0] < bands[1] < bands[2]
   wait(600ms)
-  expect column == List.filled_by(20, i => color_at(tab, places, 800.0, y_of(8.5) + 10.0 * F64(i)))
+  expect column == List.filled_by(20, i => color_at(tab, layout, 800.0, y_of(8.5) + 10.0 * F64(i)))
 }
 
 test "the confetti has already settled for someone who wants less motion" {
@@ -144,13 +144,13 @@ test "the confetti has already settled for someone who wants less motion" {
 
 // Whether anything in the air to her right has a color that neither of the first act's hoops has.
 fn has_confetti(tab: BrowserTab) -> Bool {
-  places = layout_of(tab)
+  layout = layout_of(tab)
   for row in 0..20 {
     for column in 0..30 {
       color = color_at(
         tab,
-        places,
-        places.performer_x + 150.0 + 9.0 * F64(column),
+        layout,
+        layout.performer_x + 150.0 + 9.0 * F64(column),
         100.0 + 12.0 * F64(row),
       )
       if Hue.all.any(hue => hue is not (:red | :violet) and hue.color == color) { return true }
@@ -172,8 +172,8 @@ test "the finale has confetti, but not for someone who wants less motion" with t
 
 // The colors along a line through the hoop at this height.
 fn across_hoop(tab: BrowserTab, height: F64) -> List<Text> {
-  places = layout_of(tab)
-  List.filled_by(30, i => color_at(tab, places, places.performer_x + 6.0 * F64(i), y_of(height)))
+  layout = layout_of(tab)
+  List.filled_by(30, i => color_at(tab, layout, layout.performer_x + 6.0 * F64(i), y_of(height)))
 }
 
 test "the finale's hoops hold still only on a device that asks for less motion" with test_tabs {
@@ -196,8 +196,8 @@ test "her hips are painted where the sway takes them" with test_tabs {
   wait(140ms)
 
   // This is the star on her leotard.
-  places = layout_of(tab)
+  layout = layout_of(tab)
   offsets = [-24.0, 0.0, 24.0]
-  expect offsets.filter(x => color_at(tab, places, places.performer_x + x, 312.0) == "#dfa63f")
+  expect offsets.filter(x => color_at(tab, layout, layout.performer_x + x, 312.0) == "#dfa63f")
     == [-24.0]
 }

@@ -30,12 +30,12 @@ test "a screen reader is told where each hoop is" {
 // Reads the mark beside a bead.
 fn cue(tab: BrowserTab, size: HoopSize, height: F64) -> Str {
   wait(400ms)
-  places = layout_of(tab)
-  (x, y) = (places.wire_x(size), y_of(height))
-  bead = bead_color(tab, places, size, height)
-  if color_at(tab, places, x + 35.0, y) == "#ff2040" { return "at risk" }
-  if color_at(tab, places, x - 36.0, y - 7.0) == bead { return "climbs" }
-  if color_at(tab, places, x - 36.0, y + 7.0) == bead { "sinks" } else { "unmarked" }
+  layout = layout_of(tab)
+  (x, y) = (layout.wire_x(size), y_of(height))
+  bead = bead_color(tab, layout, size, height)
+  if color_at(tab, layout, x + 35.0, y) == "#ff2040" { return "at risk" }
+  if color_at(tab, layout, x - 36.0, y - 7.0) == bead { return "climbs" }
+  if color_at(tab, layout, x - 36.0, y + 7.0) == bead { "sinks" } else { "unmarked" }
 }
 
 test "pointing at a sway marks the hoops that it would move" {
@@ -73,24 +73,24 @@ test "a sway that would lose two hoops marks them both" {
 test "each hoop hangs out on the side that it leans to, at its own height" {
   tab = open("/?act=5")
   wait(600ms)
-  places = layout_of(tab)
+  layout = layout_of(tab)
 
   // The medium hoop at height 9 leans right, and the large one at height 5 leans left.
   for (color, height, side) in [("#b4ee3a", 9.0, 1.0), ("#3fa2ff", 5.0, -1.0)] {
     reaches = List.filled_by(20, i => side * (110.0 + 4.0 * F64(i)))
     y = y_of(height) + 6.0
-    expect reaches.any(reach => color_at(tab, places, places.performer_x + reach, y) == color)
-    expect not reaches.any(reach => color_at(tab, places, places.performer_x - reach, y) == color)
+    expect reaches.any(reach => color_at(tab, layout, layout.performer_x + reach, y) == color)
+    expect not reaches.any(reach => color_at(tab, layout, layout.performer_x - reach, y) == color)
   }
 }
 
 // How far from her the hoop of this color reaches, to the right if `side` is 1 and the left if -1.
 fn reach_of(tab: BrowserTab, color: Str, height: F64, side: F64) -> F64 {
-  places = layout_of(tab)
+  layout = layout_of(tab)
   y = y_of(height) + 6.0
   reaches = List.filled_by(40, i => 70.0 + 4.0 * F64(i))
   furthest =
-    reaches.last_where(x => color_at(tab, places, places.performer_x + side * x, y) == color)
+    reaches.last_where(x => color_at(tab, layout, layout.performer_x + side * x, y) == color)
   furthest else panic("there's no such hoop")
 }
 
@@ -128,10 +128,10 @@ test "a second finger takes the preview away, and neither finger brings it back"
 
 // Whether a bead has ink where only a second digit would reach.
 fn has_two_digits(tab: BrowserTab, size: HoopSize, height: F64) -> Bool {
-  places = layout_of(tab)
-  (x, y) = (places.wire_x(size), y_of(height))
-  bead = bead_color(tab, places, size, height)
-  [-4.0, 0.0, 4.0].any(down => color_at(tab, places, x - 5.0, y + down) != bead)
+  layout = layout_of(tab)
+  (x, y) = (layout.wire_x(size), y_of(height))
+  bead = bead_color(tab, layout, size, height)
+  [-4.0, 0.0, 4.0].any(down => color_at(tab, layout, x - 5.0, y + down) != bead)
 }
 
 test "the beads are numbered from 1, so the tenth is the first with two digits" {

@@ -1,7 +1,7 @@
 // Editing a plan.
 import test_tabs { css, role, wait }
 import ./looking { expect_beads }
-import ./playing { copied_link, open, performs, place, plan, score, sway, tangles }
+import ./playing { copied_link, open, performs, plan, row_button, score, sway, tangles }
 
 with test_tabs
 
@@ -9,7 +9,7 @@ test "a sway replaces the first that's ahead, Redo goes on through the rest, and
   tab = open("/?act=10")
   sway(tab, "BLFR")
   expect tangles(tab) == "12 9 8 5"
-  tab.click(place(1))
+  tab.click(row_button(1))
   expect score(tab) == "1 sways, par 5, 12 tangles" and plan(tab) == "B|LFR"
   sway(tab, "R")
   expect plan(tab) == "BR|FR" and tangles(tab) == "12 15 15 12"
@@ -31,7 +31,7 @@ test "the first sway that would be refused is marked, and those beyond it are di
   sway(tab, "R")
   expect plan(tab) == "R|LFR" and tangles(tab) == "16 13 x -"
   before = tab.screen()
-  tab.hover(place(4))
+  tab.hover(row_button(4))
   tab.pointer_down()
   tab.pointer_up()
   expect tab.screen() == before
@@ -49,13 +49,13 @@ test "a rainbow that's only ahead earns nothing until it's reached" {
   tab = open("/?act=10")
   sway(tab, "BFFRB")
   expect tangles(tab) == "12 11 10 5 3"
-  tab.click(place(1))
+  tab.click(row_button(1))
   sway(tab, "L")
   expect tangles(tab) == "12 9 8 5 0"
   tab.reload()
   expect plan(tab) == "BL|FRB" and tangles(tab) == "12 9 8 5 0"
   expect tab.stored(:local, "progress") is none
-  tab.click(place(5))
+  tab.click(row_button(5))
   expect tab.stored(:local, "progress") == `{"best":{"act-10":3}}`
   expect performs(tab, "B", 6s)
   expect copied_link(tab).ends_with("/?act=10&show=BLFRB")
@@ -80,7 +80,7 @@ test "picking a refused sway from further back gives its reason, and moves nothi
   sway(tab, "BLFR")
   tab.click("Start")
   sway(tab, "R")
-  tab.click(place(3))
+  tab.click(row_button(3))
   expect tab.texts(role(:status)) == ["That would drop purple 11 on the floor."]
   expect plan(tab) == "R|LFR"
 }
@@ -108,8 +108,8 @@ test "Start or a sway can be picked by keyboard, even in the middle of the show"
   tab = open("/?act=2")
   sway(tab, "RL")
   expect performs(tab, "R", 5s)
-  tab.press_in(place(1), "enter")
-  expect plan(tab) == "R|L" and tab.is_focused(place(1))
+  tab.press_in(row_button(1), "enter")
+  expect plan(tab) == "R|L" and tab.is_focused(row_button(1))
   expect_beads(tab, "S^7 L<5 M>6")
   expect tab.count(css(".performing")) == 0
   tab.press_in("Start", "space")
@@ -133,13 +133,13 @@ test "a screen reader is told where the marker is, and what each sway comes to" 
   tab.click("Start")
   expect tab.name_of(css("[aria-current=step]")) == "Start"
   sway(tab, "R")
-  expect List.filled_by(4, i => tab.name_of(place(i + 1))) == [
+  expect List.filled_by(4, i => tab.name_of(row_button(i + 1))) == [
     "Sway 1: right, made, leaves 16 tangles",
     "Sway 2: left, ahead, leaves 13 tangles",
     "Sway 3: front, ahead, would be refused",
     "Sway 4: right, ahead, out of reach",
   ]
 
-  expect tab.name_of(css("[aria-current=step]")) == tab.name_of(place(1))
-  expect tab.name_of(css("[aria-disabled=true]")) == tab.name_of(place(4))
+  expect tab.name_of(css("[aria-current=step]")) == tab.name_of(row_button(1))
+  expect tab.name_of(css("[aria-disabled=true]")) == tab.name_of(row_button(4))
 }

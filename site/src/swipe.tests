@@ -1,6 +1,6 @@
 import random
 import test_tabs { css }
-import ./playing { drag_on_stage, open, place, plan, score, sway }
+import ./playing { drag_on_stage, open, plan, row_button, score, sway }
 
 with test_tabs
 
@@ -38,7 +38,7 @@ test "two fingers make no sway, whichever lifts first, and the next drag does" {
   tab = open("/?act=10")
   tab.resize(375, 667)
   sway(tab, "BLFR")
-  tab.click(place(1))
+  tab.click(row_button(1))
   for finger in 1..=2 {
     tab.finger_down(css("#ring"), 100.0 * F64(finger), 200.0, finger: finger)
   }

@@ -1,7 +1,7 @@
 // Two tabs, which share the saved plans, bests and stars.
 import random
 import test_tabs { BrowserTab, role }
-import ./playing { best, open, place, plan, score, stars_shown, sway }
+import ./playing { best, open, plan, row_button, score, stars_shown, sway }
 
 with test_tabs
 
@@ -80,11 +80,11 @@ test "a rainbow that's picked in an old tab earns its stars and best, and leaves
   set_time_limit(120s)
   first = open("/?act=10")
   sway(first, "BFLFRB")
-  for target in [place(1), "Remove", place(2)] { first.click(target) }
+  for target in [row_button(1), "Remove", row_button(2)] { first.click(target) }
 
   second = open("/?act=10")
   first.click("Cut")
-  second.click(place(5))
+  second.click(row_button(5))
   expect second.texts(role(:status)) == ["A rainbow in 5 sways! It can't be done in fewer."]
   first.reload()
   expect plan(first) == "B|" and score(first) == "1 sways, par 5, 12 tangles"
@@ -105,7 +105,7 @@ test "an old tab's idle Cut and repeated sway leave a newer plan alone, but a re
   sway(second, "F")
   first.reload()
   expect plan(first) == "BLFR|" and score(first) == "4 sways, par 5, 5 tangles"
-  for target in ["Remove", place(3)] { second.click(target) }
+  for target in ["Remove", row_button(3)] { second.click(target) }
 
   first.reload()
   expect plan(first) == "BL|" and score(first) == "2 sways, par 5, 9 tangles"
@@ -137,7 +137,7 @@ test "whatever two tabs do, only a step that changes a tab's sways changes the s
       7 => tab.press("x")
       8 => tab.press("r")
       9 => tab.press("d")
-      10 => tab.press_in(place(dice.below(before.size)), "enter")
+      10 => tab.press_in(row_button(dice.below(before.size)), "enter")
       else => {
         tab.reload()
         expect plan(tab) == kept

@@ -1,5 +1,9 @@
 // One try at a puzzle: a plan of sways, and how many of them have been made. It keeps a routine and
 // its puzzle together, so that a rainbow can't be credited to any other.
+//
+// Throughout the page, a sway's `index` counts from 0, and its `number` from 1, as the player sees
+// it. The marker is the number of the last sway that's made. A `place` is a hoop's in the rainbow,
+// and a `beat` is a time in the animation or the music.
 import ./acts { Puzzle }
 import ./hoop { Direction }
 import ./pose { is_safe }
@@ -40,9 +44,9 @@ pub fn Attempt.sway(edit self, direction: Direction) -> Bool {
 
   claim if not result { identical(self, old self) }
 
-  place = @marker()
+  index = @marker()
   if @routine.pose().is_rainbow() or not @routine.sway(direction) { return false }
-  if place < @plan.size { @plan[place] = direction } else { @plan.push(direction) }
+  if index < @plan.size { @plan[index] = direction } else { @plan.push(direction) }
   true
 }
 
@@ -71,25 +75,25 @@ pub fn Attempt.cut(edit self) {
   @plan.truncate(@marker())
 }
 
-// Takes out the plan's sway at this place, where 0 is the first.
-pub fn Attempt.remove(edit self, place: Size) {
-  require place < @plan.size
-  claim @puzzle == old @puzzle and @plan == (old @plan)[..place] + (old @plan)[place + 1..]
-  claim if place >= old @marker() { @routine == old @routine }
+// Takes out the plan's sway at this index.
+pub fn Attempt.remove(edit self, index: Size) {
+  require index < @plan.size
+  claim @puzzle == old @puzzle and @plan == (old @plan)[..index] + (old @plan)[index + 1..]
+  claim if index >= old @marker() { @routine == old @routine }
 
   // The other made sways stay made, as far as they still can be.
-  claim if place < old @marker() {
+  claim if index < old @marker() {
     every count in 0..old @marker() {
       (count <= @marker()) == (outcome(@puzzle.start, @plan[..count]) is not none)
     }
   }
 
   // The player loses no move from before that sway, and is given none that was only ahead.
-  claim if place < old @marker() { place <= @marker() < old @marker() }
+  claim if index < old @marker() { index <= @marker() < old @marker() }
 
   made = @marker()
-  _ = @plan.remove(place)
-  if place < made { @routine = Routine.along(@puzzle.start, @plan[..made - 1]) }
+  _ = @plan.remove(index)
+  if index < made { @routine = Routine.along(@puzzle.start, @plan[..made - 1]) }
 }
 
 pub fn Attempt.is_solved(self) -> Bool {
@@ -100,10 +104,11 @@ pub fn Attempt.is_solved(self) -> Bool {
   @routine.pose().is_rainbow()
 }
 
-// The sways that are left at any beat sort the hoops exactly if the routine ends in a rainbow.
-proof fn rest_sorts(routine: Routine, beat: Size) {
-  require beat <= routine.sways.size
-  claim solver.sorts(routine.poses[beat], routine.sways[beat..]) == routine.pose().is_rainbow()
+// The sways that are left after the first `count` sort the hoops exactly if the routine ends in a
+// rainbow.
+proof fn rest_sorts(routine: Routine, count: Size) {
+  require count <= routine.sways.size
+  claim solver.sorts(routine.poses[count], routine.sways[count..]) == routine.pose().is_rainbow()
 
-  if beat < routine.sways.size { rest_sorts(routine, beat + 1) }
+  if count < routine.sways.size { rest_sorts(routine, count + 1) }
 }

@@ -3,7 +3,7 @@ import ./letters
 import ./outlook { Prospect }
 import ./pose { Pose }
 
-type Edit = sway(Direction) | pick(place: u8) | cut | remove(place: u8)
+type Edit = sway(Direction) | pick(number: u8) | cut | remove(index: u8)
 type Edits = List<Edit> where it.size <= 30
 
 // README.md's rules for a plan, written plainly and apart from Attempt.
@@ -26,21 +26,23 @@ fn Model.apply(edit self, step: Edit) {
       edited = Model { ..self, plan: @plan[..@marker] + [direction] + later, marker: @marker + 1 }
       if edited.pose_after(edited.marker) is not none { self = edited }
     }
-    :pick(place) => if place <= @plan.size and @pose_after(place) is not none { @marker = place }
+    :pick(number) => if number <= @plan.size and @pose_after(number) is not none {
+      @marker = number
+    }
     :cut => @plan.truncate(@marker)
-    :remove(place) => {
-      @plan = @plan[..place] + @plan[place + 1..]
-      if place < @marker { @marker -= 1 }
+    :remove(index) => {
+      @plan = @plan[..index] + @plan[index + 1..]
+      if index < @marker { @marker -= 1 }
       while @pose_after(@marker) is none { @marker -= 1 }
     }
   }
 }
 
-fn Model.prospect(self, place: Int) -> Prospect {
-  if @pose_after(place + 1) is some(after) { return :leaves(after.tangles()) }
-  before = @pose_after(place) else return :out_of_reach
+fn Model.prospect(self, index: Int) -> Prospect {
+  if @pose_after(index + 1) is some(after) { return :leaves(after.tangles()) }
+  before = @pose_after(index) else return :out_of_reach
   if before.tangles() == 0 { return :out_of_reach }
-  :refused(before.mishap(@plan[place]) else panic("the sway is safe"))
+  :refused(before.mishap(@plan[index]) else panic("the sway is safe"))
 }
 
 // The first two acts are often solved by chance, and the other two refuse many sways.
@@ -56,21 +58,21 @@ test "however a plan is edited, it agrees with a plain model, and can be saved" 
           _ = attempt.sway(direction)
           model.apply(step)
         }
-        :pick(number) => {
+        :pick(drawn) => {
           // Most picks should land in the plan, and some just past it.
-          place = number % (model.plan.size + 2)
-          _ = attempt.move_to(place)
-          model.apply(:pick(u8(place)))
+          number = drawn % (model.plan.size + 2)
+          _ = attempt.move_to(number)
+          model.apply(:pick(u8(number)))
         }
         :cut => {
           attempt.cut()
           model.apply(step)
         }
-        :remove(number) => {
+        :remove(drawn) => {
           if model.plan.is_empty() { continue }
-          place = number % model.plan.size
-          attempt.remove(place)
-          model.apply(:remove(u8(place)))
+          index = drawn % model.plan.size
+          attempt.remove(index)
+          model.apply(:remove(u8(index)))
         }
       }
 

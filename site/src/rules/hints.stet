@@ -12,7 +12,7 @@ pub type Hint = sway(direction: Direction, to_go: Int) | undo(count: Int)
 // Returns none if the hoops are sorted already.
 pub fn hint_for(attempt: Attempt) -> Hint? {
   spec pose = attempt.routine.pose()
-  spec so_far = attempt.routine.sways.size
+  spec so_far = attempt.marker()
   claim (result is none) == pose.is_rainbow()
 
   // The sway begins a way to a rainbow that's as long as the hint says, and there's no shorter one.
@@ -32,10 +32,9 @@ pub fn hint_for(attempt: Attempt) -> Hint? {
       and every kept in so_far - count + 1..=so_far { not is_on_course(attempt, kept) }
   }
 
-  (routine, par) = (attempt.routine, attempt.puzzle.par)
-  made = routine.sways.size
+  (made, par) = (attempt.marker(), attempt.puzzle.par)
   prove solver.sorts(pose, []) == pose.is_rainbow()
-  if solver.shortest(routine.pose(), max(par - made, nearly_there)) is some(sways) {
+  if solver.shortest(attempt.routine.pose(), max(par - made, nearly_there)) is some(sways) {
     return :sway(try sways.first(), sways.size)
   }
 
@@ -44,12 +43,12 @@ pub fn hint_for(attempt: Attempt) -> Hint? {
 
 // How many of the routine's first sways can be kept in a solution that makes par.
 fn sways_on_course(attempt: Attempt) -> Size {
-  spec so_far = attempt.routine.sways.size
+  spec so_far = attempt.marker()
   claim result <= so_far and is_on_course(attempt, result)
   claim every more in result + 1..=so_far { not is_on_course(attempt, more) }
 
   (routine, par) = (attempt.routine, attempt.puzzle.par)
-  for kept in reverse 1..=min(routine.sways.size, par) {
+  for kept in reverse 1..=min(attempt.marker(), par) {
     if solver.shortest(routine.poses[kept], par - kept) is not none { return kept }
   }
 

@@ -23,7 +23,7 @@ test "hints lead to a rainbow from wherever the player has wandered" (
   }
 
   expect attempt.routine.pose().is_rainbow()
-  if was_sent_back { expect attempt.routine.sways.size == puzzle.par }
+  if was_sent_back { expect attempt.marker() == puzzle.par }
 }
 
 fn hint_after(number: ActNumber, sways: [Direction]) -> Hint? {

@@ -47,7 +47,7 @@ pub fn Progress.record(edit self, attempt: Attempt) {
   }
 
   if not attempt.is_solved() { return }
-  @award(attempt.puzzle.billing, stars_for(attempt.routine.sways.size, attempt.puzzle.par))
+  @award(attempt.puzzle.billing, stars_for(attempt.marker(), attempt.puzzle.par))
 }
 
 fn Progress.award(edit self, billing: Billing, stars: Stars) {

@@ -24,15 +24,15 @@ pub fn Routine.along(start: Pose, sways: [Direction]) -> Routine {
   claim every count in made + 1..=sways.size { outcome(start, sways[..count]) is none }
 
   var routine = Routine(start)
-  for place, direction in sways {
-    invariant routine.sways == sways[..place] and routine.poses[0] == start
-    invariant every count in 0..=place {
+  for index, direction in sways {
+    invariant routine.sways == sways[..index] and routine.poses[0] == start
+    invariant every count in 0..=index {
       outcome(start, sways[..count]) == some(routine.poses[count])
     }
 
     if routine.pose().is_rainbow() or not routine.sway(direction) {
-      prove every count in place + 1..=sways.size { outcome(start, sways[..count]) is none } by {
-        stays_stuck(start, sways, place + 1, count)
+      prove every count in index + 1..=sways.size { outcome(start, sways[..count]) is none } by {
+        stays_stuck(start, sways, index + 1, count)
       }
 
       break
@@ -78,15 +78,15 @@ pub fn Routine.rewind(edit self, count: Size) {
 }
 
 // However long a routine is, a hoop that starts above another of its size is still above it.
-pub proof fn equals_never_pass(routine: Routine, beat: Size, upper: Size, lower: Size) {
+pub proof fn equals_never_pass(routine: Routine, count: Size, upper: Size, lower: Size) {
   spec start = routine.poses[0].hoops
 
-  require beat <= routine.sways.size and upper < start.size and lower < start.size
+  require count <= routine.sways.size and upper < start.size and lower < start.size
   require start[upper].size == start[lower].size and start[upper].height > start[lower].height
 
-  spec now = routine.poses[beat].hoops
+  spec now = routine.poses[count].hoops
   claim now.size == start.size
   claim now[upper].size == now[lower].size and now[upper].height > now[lower].height
 
-  if beat > 0 { equals_never_pass(routine, beat - 1, upper, lower) }
+  if count > 0 { equals_never_pass(routine, count - 1, upper, lower) }
 }
