@@ -94,11 +94,10 @@ const acts: List<Act> = [
 
 // She performs this to welcome a visitor. It isn't one of the acts, so it gives none of them away.
 pub fn opening_number() -> Routine {
-  var routine = Routine(pose_of("M>10 M>9 S>10 M>7 S^8 S^7 L>12 L>11 L>10 L^1 S^2 M<5"))
-  for sway in [Direction.back, :back, :right, :front, :back, :back, :right, :left] {
-    if not routine.sway(sway) { panic("the opening number breaks the rules") }
-  }
-
+  start = pose_of("M>10 M>9 S>10 M>7 S^8 S^7 L>12 L>11 L>10 L^1 S^2 M<5")
+  sways = [Direction.back, :back, :right, :front, :back, :back, :right, :left]
+  routine = Routine.along(start, sways)
+  if routine.sways.size < sways.size { panic("the opening number breaks the rules") }
   routine
 }
 

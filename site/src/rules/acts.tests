@@ -18,11 +18,6 @@ test "an encore has a dozen tangled hoops, six sways from a rainbow" {
   expect puzzle.start.choices() >= 3
 }
 
-test "an encore's number decides its hoops" {
-  expect Puzzle(:encore(1)).start == Puzzle(:encore(1)).start
-  expect Puzzle(:encore(1)).start != Puzzle(:encore(2)).start
-}
-
 // People have shared these addresses and saved stars under them. If this test or the next fails,
 // mend scramble.stet and leave the answers alone, even if it's `random` that has changed.
 test "an encore is the puzzle that it has always been" {

@@ -51,12 +51,8 @@ pub fn Progress.record(edit self, attempt: Attempt) {
 }
 
 fn Progress.award(edit self, billing: Billing, stars: Stars) {
+  // Playing again can never cost a star, and changes no other puzzle's.
   claim @stars(billing) == max(stars, old @stars(billing))
-
-  // Playing again can never cost a star, here or anywhere else.
-  claim every other: Billing { @stars(other) >= (old self).stars(other) }
-
-  // Nor does it give one to another puzzle.
   claim every other: Billing { other == billing or @stars(other) == (old self).stars(other) }
 
   @best[billing.saved_name()] = max(stars, @stars(billing))

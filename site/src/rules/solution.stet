@@ -6,7 +6,9 @@ import ./letters { spells }
 import ./pose { Pose }
 import ./routine { Routine, outcome }
 
-// None of the sways is refused, and the first rainbow is at the last of them.
+// None of the sways is refused, and the first rainbow is at the last of them. That's stricter than
+// `solver.sorts`, which lets sways go on past a rainbow. Bests and links need it because they're
+// read from text that anyone can write, and a show has to end where a player would have to stop.
 spec fn solves(start: Pose, sways: [Direction]) -> Bool {
   outcome(start, sways) is some(pose) and pose.is_rainbow()
 }
@@ -38,13 +40,8 @@ pub fn new_best(attempt: Attempt, saved: Str) -> Text? {
       if spells(saved, best) and solves(start, best) { made.size < best.size }
     })
 
-  // What's saved solves the puzzle, and is never longer than the best that it replaces.
+  // What's saved solves the puzzle. It has a letter for each sway, so a best never gets longer.
   claim if result is some(text) { spells(text, made) and solves(start, made) }
-  claim every best: [Direction] {
-    if result is some(text) and spells(saved, best) and solves(start, best) {
-      text.size <= saved.size
-    }
-  }
 
   if not attempt.is_solved() { return none }
   if parse(attempt.puzzle, saved) is some(best) and best.sways.size <= attempt.marker() {

@@ -2,7 +2,10 @@
 import ./hoop { Direction }
 import ./pose { Pose }
 
-// Whether all of these sways can be made in turn, and end in a rainbow.
+// Whether all of these sways can be made in turn, and end in a rainbow. Unlike `solution.solves`,
+// it lets them pass through an earlier rainbow, as `search` does, so par is the fewest of any sways
+// at all. Stars are measured against par, so they use this too. That lets in nothing more, since
+// they go only to an Attempt, which never goes past a rainbow.
 pub spec fn sorts(pose: Pose, sways: [Direction]) -> Bool {
   first = sways.first() else return pose.is_rainbow()
   next = pose.after(first) else return false
