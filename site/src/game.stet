@@ -15,12 +15,23 @@ import ./rules/routine { Routine }
 import ./rules/solution
 import ./words
 
+// What a player can do to a puzzle. `pick` has the number of one of the plan's sways, or 0 for
+// Start.
+pub type Step = sway(Direction) | pick(number: Size) | undo | redo | cut | restart | hint
+
+// How a step has changed the attempt.
+type Change =
+  | forward
+  | backward
+  // A made sway has gone, so no sway leads from the old hoops to the new. `stopped_by` is why
+  // another that was made is now refused.
+  | jump(stopped_by: Mishap?)
+  // The hoops are where they were, so a show goes on.
+  | only_ahead
+
 pub type Reply = refusal(Mishap) | stopped_short(Mishap) | hint(Hint) | no_show
 
 var attempt = Attempt(Puzzle(:act(1)))
-
-// The plan's sways before the player's step, by which `save` tells whether that changed them.
-var earlier_plan: List<Direction> = []
 
 // The opening number, or a link's show. She performs it in place of the player's routine, which
 // can't be changed meanwhile.
@@ -74,7 +85,6 @@ pub fn begin(billing: Billing, show: Str?) {
   claim never uses Storage.set
 
   @attempt = keeping.load_plan(Puzzle(billing))
-  @earlier_plan = @plan
   recall_best()
   @watched = if show is some(letters) { solution.parse(@puzzle, letters) } else { none }
   set_stage()
@@ -98,48 +108,6 @@ pub fn aim_at(direction: Direction?) {
   @aim = if @is_solved { none } else { direction }
 }
 
-pub fn sway(direction: Direction) {
-  stop_removing()
-  if @is_watching or @is_solved { return }
-  if @attempt.sway(direction) {
-    move_on()
-  } else if @pose.mishap(direction) is some(mishap) {
-    refuse(mishap)
-    motion.balk(direction)
-  }
-}
-
-// The player has picked the plan's sway of this number, where 0 is Start.
-pub fn pick(number: Size) {
-  if @is_removing and number > 0 { remove(number - 1) } else { move_marker(number) }
-}
-
-fn move_marker(number: Size) {
-  stop_removing()
-  from = @attempt.marker()
-  if @is_watching or number == from { return }
-  if @attempt.move_to(number) {
-    if number > from { move_on() } else { follow_plan() }
-  } else if @prospects.get(number - 1) is some(:refused(mishap)) {
-    refuse(mishap)
-
-    // The chart can only show what's at risk if the hoops are where the sway would find them.
-    if number == from + 1 { motion.balk(@plan[from]) }
-  }
-}
-
-pub fn undo() { move_marker(max(@attempt.marker() - 1, 0)) }
-
-pub fn redo() { move_marker(@attempt.marker() + 1) }
-
-pub fn cut() {
-  stop_removing()
-  if @is_watching or not @has_sways_ahead { return }
-  @attempt.cut()
-  save()
-  @reply = none
-}
-
 pub fn toggle_removing() {
   if @is_watching or @plan.is_empty() { return }
   @is_removing = not @is_removing
@@ -147,40 +115,84 @@ pub fn toggle_removing() {
 
 pub fn stop_removing() { @is_removing = false }
 
-fn remove(index: Size) {
+// Every step comes through here. The functions that it chooses between only edit the attempt or
+// turn the step down, and leave the saving and the showing to this one.
+pub fn play(step: Step) {
+  if @is_watching { return }
+  plan_before = @plan
+  outcome = match step {
+    :sway(direction) => sway(direction)
+    :pick(number) if @is_removing and number > 0 => remove(number - 1)
+    :pick(number) => move_marker(number)
+    :undo => move_marker(max(@attempt.marker() - 1, 0))
+    :redo => move_marker(@attempt.marker() + 1)
+    :cut => cut()
+    :restart => restart()
+    :hint => give_hint()
+  }
+
+  stop_removing()
+  change = outcome else return
+  save(@plan != plan_before)
+  present(change)
+}
+
+fn sway(direction: Direction) -> Change? {
+  if @is_solved { return none }
+  if @attempt.sway(direction) { return :forward }
+  if @pose.mishap(direction) is some(mishap) {
+    refuse(mishap)
+    motion.balk(direction)
+  }
+
+  none
+}
+
+fn move_marker(number: Size) -> Change? {
+  from = @attempt.marker()
+  if number == from { return none }
+  if @attempt.move_to(number) {
+    return if number > from { :forward } else { :backward }
+  }
+
+  if @prospects.get(number - 1) is some(:refused(mishap)) {
+    refuse(mishap)
+
+    // The chart can only show what's at risk if the hoops are where the sway would find them.
+    if number == from + 1 { motion.balk(@plan[from]) }
+  }
+
+  none
+}
+
+fn cut() -> Change? {
+  if not @has_sways_ahead { return none }
+  @attempt.cut()
+  :only_ahead
+}
+
+fn remove(index: Size) -> Change? {
   // Nothing is removed unless the page was waiting for a sway to remove.
   proved require @is_removing
 
-  stop_removing()
-  if @is_watching { return }
   made = @attempt.marker()
   @attempt.remove(index)
-  if index >= made {
-    save()
-    @reply = none
-    return
-  }
-
-  if @is_solved { move_on() } else { follow_plan() }
-
-  // No sway leads from the old hoops to the new, so there's nothing to animate.
-  motion.jump_to(@routine)
+  if index >= made { return :only_ahead }
   if @sway_count < made - 1 and @prospects[@sway_count] is :refused(mishap) {
-    @reply = :stopped_short(mishap)
+    return :jump(stopped_by: mishap)
   }
+
+  :jump(stopped_by: none)
 }
 
-pub fn restart() {
-  stop_removing()
-  if @is_watching { return }
+fn restart() -> Change? {
   @attempt = Attempt(@puzzle)
-  follow_plan()
+  :backward
 }
 
-pub fn ask_for_hint() {
-  stop_removing()
-  if @is_watching { return }
+fn give_hint() -> Change? {
   @reply = hint_for(@attempt).map(hint => Reply.hint(hint))
+  none
 }
 
 fn refuse(mishap: Mishap) {
@@ -188,25 +200,29 @@ fn refuse(mishap: Mishap) {
   band.play(music.clatter)
 }
 
-// She has come to a later sway, whether it's new or was ahead, or to a rainbow by a removal.
-fn move_on() {
-  proved require not @is_watching
-
-  follow_plan()
-  band.play(music.for_sway(@routine, @sway_count - 1))
-  if @is_solved { @aim = none }
-}
-
-fn follow_plan() {
-  proved require not @is_watching
-
-  save()
+// Brings the words, the animation and the band up to date.
+fn present(change: Change) {
   @reply = none
-  motion.follow(@routine)
+  if @is_solved { @aim = none }
+  match change {
+    :forward => {
+      motion.follow(@routine)
+      chime()
+    }
+    :backward => motion.follow(@routine)
+    :jump(stopped_by) => {
+      motion.jump_to(@routine)
+      if @is_solved { chime() }
+      if stopped_by is some(mishap) { @reply = :stopped_short(mishap) }
+    }
+    :only_ahead => {}
+  }
 }
+
+fn chime() { band.play(music.for_sway(@routine, @sway_count - 1)) }
 
 // The stars go first, in case there's no room for the rest.
-fn save() {
+fn save(is_edited: Bool) {
   // Watching a show never changes the player's stars, plans or bests.
   proved require not @is_watching
 
@@ -216,8 +232,7 @@ fn save() {
     recall_best()
   }
 
-  keeping.save_plan(@attempt, @plan != @earlier_plan)
-  @earlier_plan = @plan
+  keeping.save_plan(@attempt, is_edited)
 }
 
 fn save_stars(finished: Attempt) { @saved.change(it => it.record(finished)) }

@@ -1,7 +1,9 @@
 // The plans and bests that the browser keeps for one tab.
 import test_tabs { css }
 import ./looking { expect_beads }
-import ./playing { best, everything_saved, open, performs, performs_sway, plan, score, sway, tangles }
+import ./playing {
+  best, everything_saved, open, performs, performs_sway, plan, score, sway, tangles,
+}
 
 with test_tabs
 

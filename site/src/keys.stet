@@ -1,22 +1,21 @@
 // The keyboard.
 import widgets/shortcuts { Command }
 import ./game
-import ./rules/hoop { Direction }
 
-pub type Order = sway(Direction) | undo | redo | cut | remove | stop_removing | restart | hint
+pub type Order = play(game.Step) | remove | stop_removing
 
 pub const commands: List<Command<Order>> = [
-  Command { id: :sway(:back), label: "Sway back", keys: "up" },
-  Command { id: :sway(:front), label: "Sway front", keys: "down" },
-  Command { id: :sway(:left), label: "Sway left", keys: "left" },
-  Command { id: :sway(:right), label: "Sway right", keys: "right" },
-  Command { id: :undo, label: "Undo", keys: "z" },
-  Command { id: :redo, label: "Redo", keys: "y" },
-  Command { id: :cut, label: "Cut", keys: "x" },
+  Command { id: :play(:sway(:back)), label: "Sway back", keys: "up" },
+  Command { id: :play(:sway(:front)), label: "Sway front", keys: "down" },
+  Command { id: :play(:sway(:left)), label: "Sway left", keys: "left" },
+  Command { id: :play(:sway(:right)), label: "Sway right", keys: "right" },
+  Command { id: :play(:undo), label: "Undo", keys: "z" },
+  Command { id: :play(:redo), label: "Redo", keys: "y" },
+  Command { id: :play(:cut), label: "Cut", keys: "x" },
   Command { id: :remove, label: "Remove", keys: "d" },
   Command { id: :stop_removing, label: "Stop removing", keys: "escape" },
-  Command { id: :restart, label: "Restart", keys: "r" },
-  Command { id: :hint, label: "Hint", keys: "h" },
+  Command { id: :play(:restart), label: "Restart", keys: "r" },
+  Command { id: :play(:hint), label: "Hint", keys: "h" },
 ]
 
 var listener = shortcuts.Listener()
@@ -25,13 +24,9 @@ pub fn press(event: KeyEvent) {
   order = @listener.press(event, commands) else return
   match order {
     // Every sway counts toward the score, so a key that's held down makes only one.
-    :sway(direction) => if not event.repeat { game.sway(direction) }
-    :undo => game.undo()
-    :redo => game.redo()
-    :cut => game.cut()
+    :play(:sway(_)) if event.repeat => {}
+    :play(step) => game.play(step)
     :remove => if not event.repeat { game.toggle_removing() }
     :stop_removing => game.stop_removing()
-    :restart => game.restart()
-    :hint => game.ask_for_hint()
   }
 }

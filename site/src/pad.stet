@@ -20,7 +20,7 @@ view SwayButton(direction: Direction) {
     class.refused={@mishap is not none}
     aria-label="Sway {direction.name}"
     aria-describedby="forecast-{direction.name}"
-    on.click={game.sway(direction)}
+    on.click={game.play(:sway(direction))}
     on.pointerenter={game.aim_at(direction)}
     on.pointerleave={game.aim_at(none)}
   >

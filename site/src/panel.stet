@@ -60,16 +60,16 @@ view Score() {
 view Controls() {
   <div class="corners">
     <Pad/>
-    <button class="bottom left" disabled={game.sway_count == 0} on.click={game.undo()}>
+    <button class="bottom left" disabled={game.sway_count == 0} on.click={game.play(:undo)}>
       <Icon name={icons.undo_2}/>"Undo"
     </button>
-    <button class="bottom right" disabled={not game.has_sways_ahead} on.click={game.redo()}>
+    <button class="bottom right" disabled={not game.has_sways_ahead} on.click={game.play(:redo)}>
       <Icon name={icons.redo_2}/>"Redo"
     </button>
-    <button class="top left" disabled={not game.has_sways_ahead} on.click={game.cut()}>
+    <button class="top left" disabled={not game.has_sways_ahead} on.click={game.play(:cut)}>
       <Icon name={icons.scissors}/>"Cut"
     </button>
-    <button class="top right" on.click={game.ask_for_hint()}>
+    <button class="top right" on.click={game.play(:hint)}>
       <Icon name={icons.lightbulb}/>"Hint"
     </button>
   </div>
@@ -78,7 +78,7 @@ view Controls() {
 view Footer() {
   <footer>
     if not game.is_solved {
-      <button disabled={game.plan.is_empty()} on.click={game.restart()}>
+      <button disabled={game.plan.is_empty()} on.click={game.play(:restart)}>
         <Icon name={icons.rotate_ccw}/>"Restart"
       </button>
     }

@@ -1,7 +1,9 @@
 // Shows that are sent as links.
 import test_tabs { css, role, wait }
 import ./looking { expect_beads, has_beads_at }
-import ./playing { copied_link, drag_on_stage, everything_saved, open, performs_sway, plan, score, sway }
+import ./playing {
+  copied_link, drag_on_stage, everything_saved, open, performs_sway, plan, score, sway,
+}
 
 with test_tabs
 

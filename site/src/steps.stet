@@ -13,13 +13,13 @@ pub view Steps() {
       <button
         class="plain start"
         aria-current={if game.sway_count == 0 { "step" }}
-        on.click={game.pick(0)}
+        on.click={game.play(:pick(0))}
       >
         "Start"
       </button>
     </li>
     for index, sway in game.plan key index {
-      <li><Step index={index} sway={sway} prospect={game.prospects[index]}/></li>
+      <li><PlannedSway index={index} sway={sway} prospect={game.prospects[index]}/></li>
     }
     for index in game.plan.size..game.puzzle.par {
       <li class="vacant" aria-hidden="true">"{index + 1}"</li>
@@ -38,14 +38,14 @@ pub view ShowSteps() {
   </ol>
 }
 
-view Step(index: Size, sway: Direction, prospect: Prospect) {
+view PlannedSway(index: Size, sway: Direction, prospect: Prospect) {
   var has_just_removed = false
 
   // The rest of a double click would pick the sway that has closed up, and move the marker.
   fn pick(click_count: Int) {
     if @has_just_removed and click_count > 1 { return }
     @has_just_removed = game.is_removing
-    game.pick(index + 1)
+    game.play(:pick(index + 1))
   }
 
   is_made = index < game.sway_count

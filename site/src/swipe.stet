@@ -41,7 +41,9 @@ pub fn release(event: PointerEvent) {
   held = @grip else return
   if held.pointer != event.id { return }
   cancel()
-  if direction_of(event.x - held.x, event.y - held.y) is some(direction) { game.sway(direction) }
+  if direction_of(event.x - held.x, event.y - held.y) is some(direction) {
+    game.play(:sway(direction))
+  }
 }
 
 pub fn cancel() {

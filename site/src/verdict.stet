@@ -39,7 +39,7 @@ pub view Verdict() {
     </a>
     // This takes Redo's place, where one click too many has to be harmless.
     <button class="bottom right" on.click={watch_again()}>"Watch again"</button>
-    <button class="top left" on.click={game.restart()}>"Try again"</button>
+    <button class="top left" on.click={game.play(:restart)}>"Try again"</button>
     <button class="top right" on.click={copy_link()}>"Copy link"</button>
   </div>
   if @uncopied is some(link) {
