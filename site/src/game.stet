@@ -133,7 +133,8 @@ pub fn play(step: Step) {
 
   stop_removing()
   change = outcome else return
-  save(@plan != plan_before)
+  if @plan != plan_before { keeping.note_new_sways(@puzzle.billing) }
+  save()
   present(change)
 }
 
@@ -222,7 +223,7 @@ fn present(change: Change) {
 fn chime() { band.play(music.for_sway(@routine, @sway_count - 1)) }
 
 // The stars go first, in case there's no room for the rest.
-fn save(is_edited: Bool) {
+fn save() {
   // Watching a show never changes the player's stars, plans or bests.
   proved require not @is_watching
 
@@ -232,7 +233,7 @@ fn save(is_edited: Bool) {
     recall_best()
   }
 
-  keeping.save_plan(@attempt, is_edited)
+  keeping.save_plan(@attempt)
 }
 
 fn save_stars(finished: Attempt) { @saved.change(it => it.record(finished)) }

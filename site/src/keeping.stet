@@ -7,11 +7,11 @@ import ./rules/draft
 import ./rules/routine { Routine }
 import ./rules/solution
 
-// `has_new_sways` is false if the player has only moved the marker.
-data Unsaved { attempt: Attempt, has_new_sways: Bool }
+// The puzzles whose sways the player has changed in this tab since they were last saved.
+var with_new_sways = Set<Billing>()
 
 // The plans that the browser wouldn't take, so that leaving a puzzle doesn't lose them.
-var unsaved = Map<Billing, Unsaved>()
+var unsaved = Map<Billing, Attempt>()
 
 fn plan_key(billing: Billing) -> Text { "plan/{billing.saved_name()}" }
 fn best_key(billing: Billing) -> Text { "best/{billing.saved_name()}" }
@@ -23,38 +23,43 @@ fn saved_plan(puzzle: Puzzle) -> Attempt {
 }
 
 // Only new sways may take the place of other sways, which may be another tab's newer work.
-fn may_replace_saved(attempt: Attempt, has_new_sways: Bool) -> Bool {
-  has_new_sways or saved_plan(attempt.puzzle).plan == attempt.plan
+fn may_replace_saved(attempt: Attempt) -> Bool {
+  @with_new_sways.has(attempt.puzzle.billing) or saved_plan(attempt.puzzle).plan == attempt.plan
 }
 
 pub fn load_plan(puzzle: Puzzle) -> Attempt {
   match @unsaved.get(puzzle.billing) {
-    some(own) if may_replace_saved(own.attempt, own.has_new_sways) => own.attempt
+    some(own) if may_replace_saved(own) => own
     else => saved_plan(puzzle)
   }
 }
 
-// `is_edited` says whether the player's last step changed the plan's sways.
-pub fn save_plan(attempt: Attempt, is_edited: Bool) {
-  billing = attempt.puzzle.billing
-  has_new_sways = is_edited or (@unsaved.get(billing) is some(own) and own.has_new_sways)
-  if not may_replace_saved(attempt, has_new_sways) {
-    _ = @unsaved.swap_remove(billing)
-    return
-  }
+pub fn note_new_sways(billing: Billing) { _ = @with_new_sways.add(billing) }
 
+// A plan that may not replace the saved one gives way to it, which isn't a failure.
+pub fn save_plan(attempt: Attempt) {
+  has_failed = may_replace_saved(attempt) and not write_plan(attempt)
+  if has_failed { hold_unsaved(attempt) } else { forget_unsaved(attempt.puzzle.billing) }
+}
+
+// Returns false if the browser wouldn't take it.
+fn write_plan(attempt: Attempt) -> Bool {
   text = if attempt.plan.is_empty() { none } else { some(draft.of(attempt)) }
-  if Storage.set(:local, plan_key(billing), text) {
-    _ = @unsaved.swap_remove(billing)
-    return
-  }
+  Storage.set(:local, plan_key(attempt.puzzle.billing), text)
+}
 
+fn hold_unsaved(attempt: Attempt) {
   // Every sway is a save, so only the first failure is reported.
-  if not @unsaved.has(billing) {
+  if not @unsaved.has(attempt.puzzle.billing) {
     toasts.show("This browser wouldn't keep your plan.", kind: :error)
   }
 
-  @unsaved[billing] = Unsaved { attempt, has_new_sways }
+  @unsaved[attempt.puzzle.billing] = attempt
+}
+
+fn forget_unsaved(billing: Billing) {
+  _ = @unsaved.swap_remove(billing)
+  _ = @with_new_sways.swap_remove(billing)
 }
 
 // Returns none if no best is saved, or if it's damaged.
