@@ -5,15 +5,6 @@ import ./rules/acts { ActNumber, Billing }
 import ./rules/hoop { Direction }
 import ./rules/letters
 
-// How many times Back or Forward has led here. That can leave the address naming the same puzzle,
-// as when the browser wakes a page that it kept just as it was left.
-pub var returns = 0
-
-task count_returns {
-  window.on_popstate(_ => @returns += 1)
-  window.on_pageshow(event => if event.persisted { @returns += 1 })
-}
-
 pub fn of(billing: Billing) -> Href {
   match billing {
     :act(number) => "?act={number}"

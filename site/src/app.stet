@@ -2,8 +2,8 @@
 import site
 import widgets/toasts
 import widgets/tooltips
-import ./address
 import ./band { BrowserSpeaker, Speaker }
+import ./curtain
 import ./game
 import ./keeping
 import ./keys
@@ -32,15 +32,14 @@ claim never uses Attempt.remove except [game.remove]
 
 const config = site.Config { base: "./" }
 
-live billing = address.billing()
-live show = address.show()
+live billing = curtain.request.billing
 
 task follow_address {
-  restart on @billing, @show, address.returns
+  restart on curtain.request
 
   swipe.cancel()
   match @billing {
-    some(named) => game.begin(named, @show)
+    some(named) => game.begin(named, curtain.request.show)
     none => game.perform_opening_number()
   }
 }

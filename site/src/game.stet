@@ -66,9 +66,6 @@ pub live sway_count = @routine.sways.size
 pub live is_solved = @pose.is_rainbow()
 pub live stars = stars_for(@sway_count, @puzzle.par)
 
-// A removal can lead straight from one show to another, which is always shorter.
-pub live show_length = if @is_solved { some(@sway_count) } else { none }
-
 pub live remark = match @reply {
   _ if @is_removing => words.pick_to_remove
   some(:refusal(mishap)) => words.refusal(mishap, @pose)

@@ -2,6 +2,7 @@
 import icons { Icon }
 import ./address
 import ./band
+import ./curtain
 import ./game
 import ./motion
 import ./music
@@ -35,7 +36,7 @@ pub view Panel() {
       <ShowSteps/>
     } else {
       if game.is_solved {
-        <Verdict key={(game.puzzle.billing, game.show_length, address.returns)}/>
+        <Verdict key={curtain.turn}/>
       } else {
         <Controls/>
       }

@@ -1,6 +1,6 @@
 // The canvas, and the loop that paints it.
 import browser
-import ./address
+import ./curtain
 import ./game
 import ./motion
 import ./picture/layout { Layout }
@@ -62,7 +62,7 @@ pub fn bring_into_view() { Window.scroll_into_view("ring") }
 
 pub view Stage() {
   task raise_curtain {
-    restart on game.puzzle.billing, game.show_length, game.is_watching, address.returns
+    restart on curtain.turn
 
     // After Back, Forward or a reload, Stet scrolls the page to where it was left. If the page is
     // now too short for that, it tries again at every frame, until it hears the wheel.
