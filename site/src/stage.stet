@@ -6,6 +6,7 @@ import ./motion
 import ./picture/layout { Layout }
 import ./picture/picture
 import ./picture/tent
+import ./scroll_restoring
 import ./swipe
 import ./words
 
@@ -64,10 +65,7 @@ pub view Stage() {
   task raise_curtain {
     restart on curtain.turn
 
-    // After Back, Forward or a reload, Stet scrolls the page to where it was left. If the page is
-    // now too short for that, it tries again at every frame, until it hears the wheel.
-    _ = await Window.next_frame()
-    _ = await window.dispatch_event(browser.Event("wheel"))
+    await scroll_restoring.stop()
     bring_into_view()
   }
 
