@@ -23,9 +23,9 @@ pub type Step = sway(Direction) | pick(number: Size) | undo | redo | cut | resta
 type Change =
   | forward
   | backward
-  // A made sway has gone, so no sway leads from the old hoops to the new. `stopped_by` is why
-  // another that was made is now refused.
-  | jump(stopped_by: Mishap?)
+  // A made sway has gone, so no sway leads from the old hoops to the new. She stops short if
+  // another that was made can no longer be.
+  | jump(stops_short: Bool)
   // The hoops are where they were, so a show goes on.
   | only_ahead
 
@@ -112,90 +112,58 @@ pub fn toggle_removing() {
 
 pub fn stop_removing() { @is_removing = false }
 
-// Every step comes through here. The functions that it chooses between only edit the attempt or
-// turn the step down, and leave the saving and the showing to this one.
+// Every step of the player's comes through here.
 pub fn play(step: Step) {
   if @is_watching { return }
   plan_before = @plan
   outcome = match step {
-    :sway(direction) => sway(direction)
-    :pick(number) if @is_removing and number > 0 => remove(number - 1)
-    :pick(number) => move_marker(number)
-    :undo => move_marker(max(@attempt.marker() - 1, 0))
-    :redo => move_marker(@attempt.marker() + 1)
-    :cut => cut()
-    :restart => restart()
-    :hint => give_hint()
+    :pick(number) if @is_removing and number > 0 => some(remove(edit @attempt, number - 1))
+    else => carry_out(edit @attempt, step)
+  }
+
+  if outcome is some(change) {
+    save(plan_before)
+    present(change)
+  } else {
+    answer(step)
   }
 
   stop_removing()
-  change = outcome else return
-  if @plan != plan_before { keeping.note_new_sways(@puzzle.billing) }
-  save()
-  present(change)
 }
 
-fn sway(direction: Direction) -> Change? {
-  if @is_solved { return none }
-  if @attempt.sway(direction) { return :forward }
-  if @pose.mishap(direction) is some(mishap) {
-    refuse(mishap)
-    motion.balk(direction)
+// Returns none if the step can't be taken, or has nothing to save.
+fn carry_out(edit attempt: Attempt, step: Step) -> Change? {
+  match step {
+    :sway(direction) => if attempt.sway(direction) { :forward } else { none }
+    :pick(number) => move_marker(edit attempt, number)
+    :undo => move_marker(edit attempt, max(attempt.marker() - 1, 0))
+    :redo => move_marker(edit attempt, attempt.marker() + 1)
+    :cut => {
+      if attempt.marker() == attempt.plan.size { return none }
+      attempt.cut()
+      :only_ahead
+    }
+    :restart => {
+      attempt = Attempt(attempt.puzzle)
+      :backward
+    }
+    :hint => none
   }
-
-  none
 }
 
-fn move_marker(number: Size) -> Change? {
-  from = @attempt.marker()
-  if number == from { return none }
-  if @attempt.move_to(number) {
-    return if number > from { :forward } else { :backward }
-  }
-
-  if @prospects.get(number - 1) is some(:refused(mishap)) {
-    refuse(mishap)
-
-    // The chart can only show what's at risk if the hoops are where the sway would find them.
-    if number == from + 1 { motion.balk(@plan[from]) }
-  }
-
-  none
+fn move_marker(edit attempt: Attempt, number: Size) -> Change? {
+  from = attempt.marker()
+  if number == from or not attempt.move_to(number) { return none }
+  if number > from { :forward } else { :backward }
 }
 
-fn cut() -> Change? {
-  if not @has_sways_ahead { return none }
-  @attempt.cut()
-  :only_ahead
-}
-
-fn remove(index: Size) -> Change? {
+fn remove(edit attempt: Attempt, index: Size) -> Change {
   // Nothing is removed unless the page was waiting for a sway to remove.
   proved require @is_removing
 
-  made = @attempt.marker()
-  @attempt.remove(index)
-  if index >= made { return :only_ahead }
-  if @sway_count < made - 1 and @prospects[@sway_count] is :refused(mishap) {
-    return :jump(stopped_by: mishap)
-  }
-
-  :jump(stopped_by: none)
-}
-
-fn restart() -> Change? {
-  @attempt = Attempt(@puzzle)
-  :backward
-}
-
-fn give_hint() -> Change? {
-  @reply = hint_for(@attempt).map(hint => Reply.hint(hint))
-  none
-}
-
-fn refuse(mishap: Mishap) {
-  @reply = :refusal(mishap)
-  band.play(music.clatter)
+  from = attempt.marker()
+  attempt.remove(index)
+  if index < from { :jump(stops_short: attempt.marker() < from - 1) } else { :only_ahead }
 }
 
 // Brings the words, the animation and the band up to date.
@@ -208,10 +176,12 @@ fn present(change: Change) {
       chime()
     }
     :backward => motion.follow(@routine)
-    :jump(stopped_by) => {
+    :jump(stops_short) => {
       motion.jump_to(@routine)
       if @is_solved { chime() }
-      if stopped_by is some(mishap) { @reply = :stopped_short(mishap) }
+      if stops_short and @prospects[@sway_count] is :refused(mishap) {
+        @reply = :stopped_short(mishap)
+      }
     }
     :only_ahead => {}
   }
@@ -219,8 +189,35 @@ fn present(change: Change) {
 
 fn chime() { band.play(music.for_sway(@routine, @sway_count - 1)) }
 
+// A step that has changed nothing may still get a reply.
+fn answer(step: Step) {
+  match step {
+    :sway(direction) => if not @is_solved and @pose.mishap(direction) is some(mishap) {
+      refuse(mishap)
+      motion.balk(direction)
+    }
+    :pick(number) => explain_if_refused(number)
+    :redo => explain_if_refused(@attempt.marker() + 1)
+    :hint => @reply = hint_for(@attempt).map(hint => Reply.hint(hint))
+    :undo | :cut | :restart => {}
+  }
+}
+
+fn explain_if_refused(number: Size) {
+  some(:refused(mishap)) = @prospects.get(number - 1) else return
+  refuse(mishap)
+
+  // The chart can only show what's at risk if the hoops are where the sway would find them.
+  if number == @attempt.marker() + 1 { motion.balk(@plan[number - 1]) }
+}
+
+fn refuse(mishap: Mishap) {
+  @reply = :refusal(mishap)
+  band.play(music.clatter)
+}
+
 // The stars go first, in case there's no room for the rest.
-fn save() {
+fn save(plan_before: [Direction]) {
   // Watching a show never changes the player's stars, plans or bests.
   proved require not @is_watching
 
@@ -230,6 +227,7 @@ fn save() {
     recall_best()
   }
 
+  if @plan != plan_before { keeping.note_new_sways(@puzzle.billing) }
   keeping.save_plan(@attempt)
 }
 
