@@ -115,10 +115,25 @@ pub fn stop_removing() { @is_removing = false }
 // Every step of the player's comes through here.
 pub fn play(step: Step) {
   if @is_watching { return }
-  plan_before = @plan
-  outcome = match step {
-    :pick(number) if @is_removing and number > 0 => some(remove(edit @attempt, number - 1))
-    else => carry_out(edit @attempt, step)
+  (plan_before, marker) = (@plan, @attempt.marker())
+
+  // Even an edit that changes nothing has the whole row worked out again, so an idle step makes
+  // none.
+  outcome: Change? = match step {
+    :sway(direction) if not @is_solved => if @attempt.sway(direction) { :forward } else { none }
+    :pick(number) if @is_removing and number > 0 => remove(edit @attempt, number - 1)
+    :pick(number) if number != marker => move_marker(edit @attempt, number)
+    :undo if marker > 0 => move_marker(edit @attempt, marker - 1)
+    :redo => move_marker(edit @attempt, marker + 1)
+    :cut if @has_sways_ahead => {
+      @attempt.cut()
+      :only_ahead
+    }
+    :restart => {
+      @attempt = Attempt(@puzzle)
+      :backward
+    }
+    else => none
   }
 
   if outcome is some(change) {
@@ -131,29 +146,9 @@ pub fn play(step: Step) {
   stop_removing()
 }
 
-// Returns none if the step can't be taken, or has nothing to save.
-fn carry_out(edit attempt: Attempt, step: Step) -> Change? {
-  match step {
-    :sway(direction) => if attempt.sway(direction) { :forward } else { none }
-    :pick(number) => move_marker(edit attempt, number)
-    :undo => move_marker(edit attempt, max(attempt.marker() - 1, 0))
-    :redo => move_marker(edit attempt, attempt.marker() + 1)
-    :cut => {
-      if attempt.marker() == attempt.plan.size { return none }
-      attempt.cut()
-      :only_ahead
-    }
-    :restart => {
-      attempt = Attempt(attempt.puzzle)
-      :backward
-    }
-    :hint => none
-  }
-}
-
 fn move_marker(edit attempt: Attempt, number: Size) -> Change? {
   from = attempt.marker()
-  if number == from or not attempt.move_to(number) { return none }
+  if not attempt.move_to(number) { return none }
   if number > from { :forward } else { :backward }
 }
 
