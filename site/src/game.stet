@@ -117,14 +117,13 @@ pub fn play(step: Step) {
   if @is_watching { return }
   (plan_before, marker) = (@plan, @attempt.marker())
 
-  // Even an edit that changes nothing has the whole row worked out again, so an idle step makes
-  // none.
+  // Any edit of the attempt has the whole row worked out again, so the `if`s skip idle steps.
   outcome: Change? = match step {
     :sway(direction) if not @is_solved => if @attempt.sway(direction) { :forward } else { none }
     :pick(number) if @is_removing and number > 0 => remove(edit @attempt, number - 1)
     :pick(number) if number != marker => move_marker(edit @attempt, number)
     :undo if marker > 0 => move_marker(edit @attempt, marker - 1)
-    :redo => move_marker(edit @attempt, marker + 1)
+    :redo if @has_sways_ahead => move_marker(edit @attempt, marker + 1)
     :cut if @has_sways_ahead => {
       @attempt.cut()
       :only_ahead
@@ -146,6 +145,7 @@ pub fn play(step: Step) {
   stop_removing()
 }
 
+// This and `remove` change no var themselves, so the prover can tell that no show begins in them.
 fn move_marker(edit attempt: Attempt, number: Size) -> Change? {
   from = attempt.marker()
   if not attempt.move_to(number) { return none }
