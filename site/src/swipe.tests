@@ -69,6 +69,16 @@ test "a key sways while two fingers are down, and lifting them makes no more" {
   expect plan(tab) == "B|"
 }
 
+test "a mouse's drag sways while two fingers are down" {
+  tab = open("/?act=10")
+  for finger in 1..=2 {
+    tab.finger_down(css("#ring"), 100.0 * F64(finger), 200.0, finger: finger)
+  }
+
+  drag_on_stage(tab, 0.0, -100.0)
+  expect plan(tab) == "B|"
+}
+
 // A touch lasts from its first finger's landing until none is left. Fingers land on the stage or
 // beside it, and any drag goes up, since act 1 takes any number of sways back.
 test "of any touches, just those that are one finger's drag on the stage make a sway" {
