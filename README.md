@@ -1,25 +1,30 @@
 # A Waist Full of Hoops
 
-A circus puzzle on a canvas. One sway moves every hula hoop at once. Find the few sways that sort
-them into a rainbow, and then watch the performer do your routine at full speed, to its own tune.
-
-Twelve acts grow from two hoops to a dozen. After them come numbered encores, each of which has an
-address that you can send to a friend.
-
-Sway with the four buttons, with the arrow keys, or by dragging on the stage. Z undoes a sway, Y
-redoes it, X cuts the sways ahead, D removes the next one that you pick, R restarts and H gives a hint.
-The chart shows each hoop as a bead, with its place in the rainbow and an arrow for its lean. Point at
-a sway to see what it would do.
-
-The row of sways is a plan, which you can go back into and change. The browser keeps it, along with
-your best solution, and you can send any solution as a link.
+This is a circus puzzle that you play in a browser. One sway moves every hula hoop at once. You find
+the few sways that sort the hoops into a rainbow, and then watch the performer do your routine at full
+speed, to its own tune. Twelve acts grow from two hoops to a dozen, and numbered encores follow them.
 
 It's written in Stet, whose pages are experimental, and it has only been tried in Chromium.
 
-    stet run --watch      # serves the page
-    stet prove            # proves the claims
-    stet test --scripts   # runs the tests, which need Chromium and Python
-    stet release          # writes the site to site/dist
+## Solve a puzzle
+
+Start the page from this folder:
+
+    stet run --watch
+
+1. Open http://127.0.0.1:8080/?act=2. Red 1 belongs on top, but violet 3 is above it. Tangles counts
+   the pairs of hoops that are out of order, and it's 2.
+2. Press the right arrow key. Red leans right, so it climbs, and violet leans left, so it sinks. Then
+   every hoop turns. Tangles is now 1.
+3. Press the left arrow key. The page says "A rainbow in 2 sways! It can't be done in fewer." You earn
+   three stars, and the show begins.
+
+You can also sway with the four buttons, or by dragging on the stage. The chart shows each hoop as a
+bead with an arrow for its lean, and pointing at a sway shows what it would do.
+
+The row of sways is your plan, and its marker is how far you've got. Z undoes a sway, Y redoes it, X
+cuts the sways ahead, D removes the next one that you pick, R restarts and H gives a hint. The browser
+keeps your plan and your best solution, and you can send any solution to a friend as a link.
 
 ## Rules that must always hold
 
@@ -125,106 +130,77 @@ It's written in Stet, whose pages are experimental, and it has only been tried i
 
 ## What's proved
 
-These hold for any hoops and any sways. The claims are in site/src/rules, and in scene.stet,
-keeping.stet, game.stet and app.stet beside it.
+These hold for any hoops and any sways.
 
-### Hoops and sways
-
-- On each move, every hoop climbs or sinks by just its lean and the sway, keeps its size, and turns
-  clockwise by one, two or three quarters, as its size says.
-- Two hoops of one size never share a height, and never change order, however long the routine is.
-  No hoop leaves the performer.
-- A sway is refused exactly when a hoop would crash, drop or fly off, and it then changes nothing.
-  The hoops that a refusal names really are at risk.
-- A sway's preview marks just the hoops that are at risk, and marks the others by whether they would
-  climb or sink.
-- A position counts as a dead end exactly when every sway would be refused.
-- Hoops count as a rainbow exactly when each is higher than the next. A rainbow has no tangles, and any
-  other position has some. How many is only tested.
-
-### Par, hints and stars
-
-- Any puzzle that loads can be solved in its par, and not in fewer sways.
-- There's a hint for every position but a rainbow. If you can still make par, or are within three
-  sways of a rainbow, it gives the first sway of a shortest way there, and that way's length.
+- **Hoops.** Every move lifts, drops and turns each hoop as the rules say. Two of one size never meet
+  or pass, and none leaves the performer. A sway is refused exactly when a hoop would crash, drop or
+  fly off, and it then changes nothing. A refusal names hoops that really are at risk, and a preview
+  marks just those that are, and whether the others would climb or sink.
+- **Rainbows.** Hoops count as a rainbow, and have no tangles, exactly when each is higher than the
+  next. They count as a dead end exactly when every sway would be refused.
+- **Par and stars.** Any puzzle that loads can be solved in its par, and not in fewer sways. A try earns
+  the stars that the rules give, and only if it leads from that puzzle's start to a rainbow. Adding
+  them keeps the better of the old and the new, and changes no other puzzle's.
+- **Hints.** There's one for every position but a rainbow. If you can still make par, or are within
+  three sways of a rainbow, it gives the first sway of a shortest way there, and that way's length.
   Otherwise it sends you back far enough to make par, and no further.
-- A try earns stars only if its sways lead from that puzzle's own start to a rainbow: three for par,
-  two for one or two sways more, and one for anything longer.
-- Adding a try's stars keeps the better of the old and the new, and changes no other puzzle's.
+- **Plans.** No edit or saved text can put the hoops anywhere but where the made sways lead. A new
+  sway, Cut, a move of the marker and a removal each change the plan and the marker as the rules say,
+  and Remove takes a sway out only while the page is waiting. Each sway is rightly given its tangles,
+  marked or dimmed. A plan that's written out reads back with the same sways and marker.
+- **Links and bests.** Their letters are accepted exactly when they're all known, none is refused, and
+  the first rainbow is at the last. The show is then those sways, from that puzzle's start. A new best
+  is saved only if it solves its puzzle, and is shorter than any best that the page has just read.
+- **Watching.** Opening a puzzle saves nothing, and no stars, plan or best is saved while the page is
+  just showing something to watch.
 
-### Plans
-
-- However a plan was edited or read back, its hoops are where its made sways lead from the puzzle's
-  start, with none refused and none after a rainbow.
-- A new sway replaces the first one ahead and keeps the rest. Cut drops just the sways ahead.
-- The marker can move to any sway that can be reached, and to no other. That leaves the plan alone.
-- A removal takes out just one sway, and keeps the others in their order. Removing one that's ahead
-  leaves the made sways and the hoops alone. After removing a made one, the other made sways stay made
-  for as far as they can be, and none that was ahead is made.
-- Remove takes a sway out only while the page is waiting for one. That it's the sway you picked, and
-  what starts and stops the waiting, are only tested.
-- Each sway of a plan is given the tangles that it leaves, or the reason that it would be refused, or
-  is out of reach because it's beyond a refused sway or a rainbow.
-- A plan that's written out as text reads back as the same plan and marker.
-
-### Links, bests and watching
-
-- A link's letters, or a saved best's, are accepted exactly when they're all known, none is refused,
-  and the first rainbow is at the last. The show is then those sways, from that puzzle's start.
-- A new best is saved only if it solves its puzzle, and is shorter than any best that the page has just
-  read from the browser.
-- Opening a puzzle saves nothing, and no stars, plan or best is saved while the page is just showing
-  something to watch. That a link, Watch my best and the opening number are treated that way is only tested.
-
-### Where the proofs stop
-
-- They cover what the rules work out. What the page draws or says about that, and which rule a button
-  calls, are only tested.
-- They don't promise that saved work is kept. That the page saves at the right moments, gives each
-  puzzle's plan and best a key of its own, and stores the right stars and plan there, is only tested.
-  The compiler does check that only the code that saves stars, plans, bests and the sound writes to storage.
-- Stars that are already in the browser are believed, even if someone wrote them there by hand.
-- The proofs about waiting to remove, and about watching, rest on Stet's experimental model of a page.
-- They don't say which hoops a puzzle starts with, or that dealing them always finishes.
+The compiler also checks that only the code that saves stars, plans, bests and the sound writes to
+storage. The proofs about waiting and watching rest on Stet's experimental model of a page. Stars that
+are already in the browser are believed, even if someone wrote them there by hand.
 
 ## What's only tested
 
-- That there are 15 heights, and that all twelve acts load, with their known solutions and pars.
-- That an encore keeps its hoops. About 400 of the 65,536 are pinned, and two of those are also read
-  back from the canvas at their addresses. `stet run --release slow/every_encore.stet` takes a few
-  minutes to check that all of them load and are unchanged, so run it after a change to rules/.
-- The number of tangles, when it isn't zero, and which puzzle is offered next.
-- That a damaged plan is ignored, that damage and other tabs cost nothing else, and what happens when
-  storage is full.
-- When a tab may replace the saved plan. Two tabs take 180 drawn steps, and what's saved is checked
-  after each.
-- That only one finger sways, for 45 drawn touches of up to four fingers.
-- That Back and Forward open the puzzle afresh, that they and a reload bring the stage into view, and
-  that a pinch zooms. test/chromium.py tries these on the built site, since a page test's browser never
-  wakes a page that it has kept.
-- That a watcher's keys and drags change nothing on the screen, and the link that's copied.
-- That the animation ends where the rules say, however quickly the player goes.
-- That the show makes each sway on its beat, for generated routines, and holds still for someone who
-  wants less motion. One show is followed pose by pose in the canvas's pixels.
-- The page itself: the buttons and their arrows, keys, dragging, addresses, the wording of hints and
-  refusals, the text that's saved, and fitting small screens. Tests read the chart, three of the
-  hoops, her hips, the confetti and the final rainbow back from the canvas's pixels.
-- That a canvas is painted again when the browser restores it, that only the main mouse button drags a
-  sway, that a link is shown if it can't be copied, that the band waits for a press, that a double
-  click on a sway can't land on Restart, and a routine of 8,001 sways. test/chromium.py tries these on
-  the built site.
-- When the band plays, and the tune of one short show. Nobody has listened to it.
+- **The proofs stop at what the rules work out.** Tests check what the page draws and says about that,
+  and which rule each button, key, drag and address leads to. So it's only tested that the removed sway
+  is the one you picked, what starts and stops the waiting, and that a link, Watch my best and the
+  opening number count as something to watch. Some tests read the canvas back from its pixels.
+- **Nothing proves that saved work is kept.** Tests check that the page saves the right text at the
+  right moments, under each puzzle's own keys, and what happens with damage, full storage and other
+  tabs. In one test, two tabs take 180 random steps, and what's saved is checked after each.
+- **Nothing proves which hoops a puzzle starts with,** or that dealing them always finishes. Tests
+  solve all twelve acts in their pars, and pin about 400 of the 65,536 encores. They also check the 15
+  heights, the number of tangles when it isn't zero, and which puzzle is offered next.
+- **The animation and the band are only tested.** The picture ends where the rules say however quickly
+  you go, and the show makes each sway on its beat, or holds still if you want less motion. Tests check
+  when the band plays and the tune of one short show, but nobody has listened to it.
+- **Touch and small screens are only tested,** with 45 random touches of up to four fingers, and on no
+  real phone. No test uses a pen.
+- **Some rules need a real browser,** so test/chromium.py tries them on the built site. They include
+  Back and Forward, a pinch, a link that can't be copied, a canvas that the browser restores, the band
+  waiting for a press, and a routine of 8,001 sways.
 
 The rest of the scenery has only been looked at.
 
 ## The code
 
-In site/src, rules/ has the puzzle, and knows nothing about the page. game.stet has the state of
-play, and motion.stet has the animation's. keeping.stet saves plans and bests. reel.stet, show.stet
-and scene.stet work out each frame as plain data, which picture/ paints. Most of the other files are
-views, starting from app.stet.
+    stet prove                                  # proves the claims
+    stet test --scripts                         # runs the tests, which need Chromium and Python
+    stet run --release slow/every_encore.stet   # checks every encore, after a change to rules/
+    stet release                                # writes the site to site/dist
 
-It uses Stet's look, icons, dialog, shortcuts, toasts and tooltips. It leaves out these:
+In site/src, rules/ has the puzzle and most of the claims, and knows nothing about the page. game.stet
+has the state of play, and every step goes through its `play`. keeping.stet saves plans and bests, and
+curtain.stet says when a puzzle or a show has begun. motion.stet has the animation's state, and
+reel.stet, show.stet and scene.stet work out each frame as plain data, which picture/ paints. Most of
+the other files are views, starting from app.stet. Each .tests file has one subject, and the helpers
+that they share are in playing.tests and looking.tests.
+
+The page has the browser's Navigation port only for a workaround. After Back or a reload, Stet keeps
+scrolling to where the page was left, which can hide the stage, until it hears a wheel event. So
+scroll_restoring.stet sends a false one, and sending any event counts as Navigation. A claim can't name
+that port, so a line in package.stet keeps it to that file.
+
+The page uses Stet's look, icons, dialog, shortcuts, toasts and tooltips. It leaves out these:
 
 - extra/undo, since the plan is already its own history, and keeps its later sways after an edit.
 - extra/gestures, which pans and zooms, where a drag here only picks one of four directions, and a
